@@ -1,0 +1,67 @@
+// Reads single cells as people write them.
+import time
+import unicode
+
+pub type DecimalMark = point | comma
+
+pub table Kind | noun: Str {
+  number       | "a number"
+  date         | "a date"
+}
+
+// Values of one kind compare by their keys, so 5 and $5.00 are equal.
+pub data Value { kind: Kind, key: u64 }
+
+const missing_marks: List<Text> = ["", "na", "n/a", "#n/a", "nan", "null", "?", "-"]
+const yes_words: List<Text> = ["yes", "y", "true", "t", "1", "1.0"]
+const no_words: List<Text> = ["no", "n", "false", "f", "0", "0.0"]
+
+// Returns the form in which cells and column names are compared.
+pub fn folded(text: Str) -> Text { unicode.fold_full(unicode.trim(text)) }
+
+pub fn is_missing(text: Str) -> Bool { missing_marks.has(folded(text)) }
+
+pub fn yes_or_no(text: Str) -> Bool? {
+  word = folded(text)
+  if yes_words.has(word) { true } else if no_words.has(word) { false } else { none }
+}
+
+pub fn value(text: Str, mark: DecimalMark) -> Value? {
+  trimmed = unicode.trim(text)
+  if time.Date.parse(trimmed) is some(date) {
+    return Value { kind: :date, key: F64(date.day_number()).ordered_bits() }
+  }
+
+  amount = try number(trimmed, mark)
+
+  // Minus zero has bits of its own, but has to tie with zero.
+  Value { kind: :number, key: (if amount == 0.0 { 0.0 } else { amount }).ordered_bits() }
+}
+
+fn is_unit(c: Char) -> Bool { c is '$' | '£' | '€' | '¥' | '₹' | '%' or c.is_space() }
+
+fn number(text: Str, mark: DecimalMark) -> F64? {
+  // A minus may come before the currency or after it, as in -$5 and $-5.
+  before_unit = text.strip_prefix("-")
+  bare = unicode.trim_where(before_unit else text, is_unit)
+  signed = if before_unit is none { "{bare}" } else { "-{bare}" }
+  (point, grouping): (Str, Str) = match mark {
+    :point => (".", ",")
+    :comma => (",", ".")
+  }
+
+  (whole, fraction) = signed.cut_text(point)
+  if not is_well_grouped(whole, grouping) { return none }
+  digits = whole.replace(grouping, "")
+  if fraction is some(decimals) { "{digits}.{decimals}".to_float() } else { digits.to_float() }
+}
+
+// Thousands come in threes. Anything else, such as 1,5 or 0,125, is probably a decimal comma.
+fn is_well_grouped(whole: Str, grouping: Str) -> Bool {
+  if not whole.contains(grouping) { return true }
+  groups = whole.trim_prefix("-").trim_prefix("+").split_text(grouping).map(group => group)
+  1 <= groups[0].size <= 3
+    and not groups[0].starts_with("0")
+    and groups[1..].all(group => group.size == 3)
+    and groups.all(group => group.bytes.all(byte => byte.is_digit()))
+}
