@@ -1,0 +1,81 @@
+// The test that brings a row to its feet, such as `came_back` or `score >= 50`.
+import ./cell
+
+pub type Answer = stands | sits | missing
+
+// A symbol comes before any other that it begins with.
+table Operator | symbol: Str | if_below: Bool | if_equal: Bool | if_above: Bool {
+  at_most      | "<="        | true           | true           | false
+  at_least     | ">="        | false          | true           | true
+  differs      | "!="        | true           | false          | true
+  same         | "=="        | false          | true           | false
+  equals       | "="         | false          | true           | false
+  below        | "<"         | true           | false          | false
+  above        | ">"         | false          | false          | true
+}
+
+fn Operator.needs_order(self) -> Bool { @if_below != @if_above }
+
+type Check = is_yes | compare(Operator, Target)
+
+data Target { folded: Text, value: cell.Value? }
+
+pub type Question { pub readonly column: Size, check: Check, mark: cell.DecimalMark }
+
+pub type BadQuestion = unknown_column(Text) | no_target | target_has_no_order(Text)
+
+// A cell that the question can't be asked of.
+pub data Unreadable { expected: Text }
+
+// Finds a column by its exact name, or else by a name that differs only in case and spaces.
+pub fn find_column(names: [Text], wanted: Str) -> Size? {
+  names.find_where(name => name == wanted)
+    else names.find_where(name => cell.folded(name) == cell.folded(wanted))
+}
+
+// A column's name may itself hold a symbol, so this takes the first symbol that follows a name.
+pub fn parse(text: Str, names: [Text], mark: cell.DecimalMark) -> Question {
+  if find_column(names, text) is some(column) { return Question { column, check: :is_yes, mark } }
+  for at in 0..text.size {
+    operator =
+      Operator.all.first_where(each => text.bytes[at..].starts_with(each.symbol)) else continue
+    column = find_column(names, text[..at].trim()) else continue
+    target = read_target(text[at + operator.symbol.size..].trim(), operator, mark)
+    return Question { column, check: :compare(operator, target), mark }
+  }
+
+  name_end = text.find_in(ascii_set("<>=!")) else text.size
+  fail BadQuestion.unknown_column(text[..name_end].trim())
+}
+
+fn read_target(text: Str, operator: Operator, mark: cell.DecimalMark) -> Target {
+  if text.is_empty() { fail BadQuestion.no_target }
+  value = cell.value(text, mark)
+  if value is none and operator.needs_order() { fail BadQuestion.target_has_no_order(text) }
+  Target { folded: cell.folded(text), value }
+}
+
+pub fn Question.ask(self, text: Str) -> Answer {
+  // In `region = NA`, the person asking has said that NA is a real answer.
+  is_named = @check is :compare(_, target) and target.folded == cell.folded(text)
+  if cell.is_missing(text) and not is_named { return :missing }
+  passes = match @check {
+    :is_yes => cell.yes_or_no(text) else fail Unreadable { expected: "yes or no" }
+    :compare(operator, target) => compare(text, operator, target, @mark)
+  }
+
+  if passes { :stands } else { :sits }
+}
+
+fn compare(text: Str, operator: Operator, target: Target, mark: cell.DecimalMark) -> Bool {
+  if target.value is some(wanted) {
+    if cell.value(text, mark) is some(found) and found.kind == wanted.kind {
+      if found.key == wanted.key { return operator.if_equal }
+      return if found.key < wanted.key { operator.if_below } else { operator.if_above }
+    }
+
+    if operator.needs_order() { fail Unreadable { expected: wanted.kind.noun } }
+  }
+
+  if cell.folded(text) == target.folded { operator.if_equal } else { not operator.if_equal }
+}
