@@ -1,0 +1,92 @@
+// Turns a CSV file into a crowd, in seating order.
+import csv
+import unicode
+import ./cell
+import ./question { Answer }
+
+// What the user asked for. `by` and `name` are columns, and `stand` is a question.
+pub data Request { by: Text, stand: Text, name: Text? = none, mark: cell.DecimalMark = :point }
+
+// `key` orders the rows, and `written` is the same value as the file spells it.
+pub data Row { key: u64, written: Text, name: Text, answer: Answer }
+
+// `unplaced` counts the rows that have no value to be seated by.
+pub data Crowd { rows: List<Row>, unplaced: Size }
+
+pub type Problem =
+  | no_rows
+  | no_answers
+  | unknown_column(wanted: Text, names: List<Text>)
+  | no_target
+  | target_has_no_order(Text)
+  | bad_cell(line: Int, column: Text, found: Text, expected: Text)
+
+data Columns { by: Size, question: question.Question, name: Size? }
+
+pub fn read(text: Str, request: Request) -> Crowd {
+  separator = csv.guess_separator(text)
+  strict = csv.repair(text, separator, csv.Leniency { allow_lone_cr: true })
+  if strict.is_blank() { fail Problem.no_rows }
+  var reader = csv.named_reader(strict, separator)
+  columns = find_columns(reader.names, request)
+
+  var rows = List<Row>(), unplaced = 0, kind: cell.Kind? = none
+  while reader.next() {
+    written = unicode.trim(reader.row[columns.by])
+    if cell.is_missing(written) {
+      unplaced += 1
+      continue
+    }
+
+    value = cell.value(written, request.mark)
+      else fail bad_cell(reader, columns.by, kind?.noun else "a number or a date like 2026-12-31")
+    if kind is some(first) and first != value.kind { fail bad_cell(reader, columns.by, first.noun) }
+    kind = value.kind
+    answer = columns.question.ask(reader.row[columns.question.column]) catch e {
+      fail bad_cell(reader, columns.question.column, e.expected)
+    }
+
+    rows.push(Row { key: value.key, written, name: name_of(reader, columns.name), answer })
+  }
+
+  if rows.is_empty() and unplaced == 0 { fail Problem.no_rows }
+  if rows.all(row => row.answer is :missing) { fail Problem.no_answers }
+  rows.sort_by(row => row.key)
+  Crowd { rows, unplaced }
+}
+
+fn bad_cell(reader: csv.Reader, column: Size, expected: Str) -> Problem {
+  :bad_cell(reader.line, reader.names[column], reader.row[column], expected)
+}
+
+fn find_columns(names: [Text], request: Request) -> Columns {
+  by = find_column(names, request.by)
+  asked = question.parse(request.stand, names, request.mark) catch e {
+    fail match e {
+      :unknown_column(wanted) => Problem.unknown_column(wanted, names)
+      :no_target => Problem.no_target
+      :target_has_no_order(target) => Problem.target_has_no_order(target)
+    }
+  }
+
+  if request.name is some(wanted) {
+    return Columns { by, question: asked, name: find_column(names, wanted) }
+  }
+
+  // The first column of a table usually says who a row is, unless it's one of the measurements.
+  first: Size? = if by == 0 or asked.column == 0 { none } else { 0 }
+  name = question.find_column(names, "name") else names.find_where(is_a_name) else first
+  Columns { by, question: asked, name }
+}
+
+// Accepts "Full name" and "user_name", but not "tournament".
+fn is_a_name(column: Text) -> Bool { cell.folded(column).ends_with("name") }
+
+fn find_column(names: [Text], wanted: Str) -> Size {
+  question.find_column(names, wanted) else fail Problem.unknown_column(wanted, names)
+}
+
+fn name_of(reader: csv.Reader, column: Size?) -> Text {
+  name = if column is some(at) { unicode.trim(reader.row[at]) } else { "" }
+  if name.is_empty() { "line {reader.line}" } else { name }
+}
