@@ -1,0 +1,90 @@
+// Sends the wave around the crowd, and finds where it dies and who is left standing.
+import ./crowd { Row }
+import ./sections { Section }
+
+// The end of the seating order that the wave starts from.
+pub type Start = low | high
+
+// The rows and the sections are in the order that the wave meets them. `flop` is the section where
+// it dies, and `loneliest` is a row.
+pub data Wave {
+  start: Start,
+  rows: List<Row>,
+  sections: List<Section>,
+  flop: Size?,
+  loneliest: Size?,
+}
+
+pub fn roll(take seated: List<Row>, start: Start, section_count: sections.Count) -> Wave {
+  claim result.rows == if start is :low { old seated } else { (old seated).reversed() }
+  claim sections.is_division_of(result.sections, result.rows)
+
+  // The wave gets past every section where at least half stand, and no other.
+  claim every section in result.sections[..result.flop else result.sections.size] {
+    2 * section.tally.standing >= section.tally.standing + section.tally.sitting
+  }
+
+  claim if result.flop is some(at) {
+    at < result.sections.size and result.sections[at].tally.is_below_half()
+  }
+
+  // Nobody is singled out who sat, or didn't answer, or stood while the wave was alive.
+  claim if result.loneliest is some(row) {
+    result.flop is some(at)
+      and result.sections[at].from <= row < result.rows.size
+      and result.rows[row].answer is :stands
+  }
+
+  rows = if start is :low { seated } else { seated.reversed() }
+  divided = sections.divide(rows, section_count)
+  flop = divided.find_where(section => section.tally.is_below_half())
+  lonely = if flop is some(at) { loneliest(rows, divided[at].from) } else { none }
+  Wave { start, rows, sections: divided, flop, loneliest: lonely }
+}
+
+// Returns the row whose value goes on the flag.
+pub fn Wave.died_at(self) -> read Row? { @rows[@sections[try @flop].from] }
+
+// Someone standing, with the number of people who sit between them and the one who stands before.
+data Stander { row: Size, gap: Int }
+
+// The loneliest has the most people sitting between them and the nearest other person standing. A
+// tie goes to whoever has more sitting on both sides together, and then to the later seat.
+fn loneliest(rows: [Row], from: Size) -> Size? {
+  claim if result is some(row) { from <= row < rows.size and rows[row].answer is :stands }
+
+  var standers = List<Stander>(), gap = 0
+  for at, row in rows {
+    invariant every each in standers { each.row < at and rows[each.row].answer is :stands }
+
+    match row.answer {
+      :stands => standers.push(Stander { row: at, gap: replace(edit gap, 0) })
+      :sits => gap += 1
+      :missing => {}
+    }
+  }
+
+  var best: Size? = none, best_score = (0, 0)
+  for at, stander in standers {
+    invariant if best is some(row) { from <= row < rows.size and rows[row].answer is :stands }
+
+    after = standers.get(at + 1)?.gap else gap
+
+    // Nobody stands beyond the ends of the bowl, so an end is never the nearer side.
+    nearest = if at == 0 {
+      after
+    } else if at == standers.size - 1 {
+      stander.gap
+    } else {
+      min(stander.gap, after)
+    }
+
+    score = (nearest, stander.gap + after)
+    if stander.row >= from and score >= best_score {
+      best = stander.row
+      best_score = score
+    }
+  }
+
+  best
+}

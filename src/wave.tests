@@ -1,0 +1,54 @@
+import ./helpers { Small, rows_of, sorted_rows }
+import ./question { Answer }
+
+fn flag(pattern: Str, count: sections.Count, start: Start = :low) -> Text? {
+  roll(rows_of(pattern), start, count).died_at()?.written
+}
+
+test "the flag has the first value of the first section below half" {
+  expect flag("YYYYYnYnnYYYnnn", 5) == "6"
+  expect flag("nnYYYY", 2) == "0"
+}
+
+test "exactly half keeps the wave alive" { expect flag("YnnYYn", 3) is none }
+
+test "a section of coats doesn't kill the wave" {
+  expect flag("YY??YY", 3) is none
+  expect flag("YY??nn", 3) == "4"
+}
+
+test "a wave from the high end dies at a section's highest value" {
+  expect flag("nnnnYY", 3, :high) == "3"
+}
+
+test "the loneliest is the furthest from anyone else standing" {
+  expect roll(rows_of("YYYYnYnnnYnnYYnnnnnn"), :low, 5).loneliest == 9
+  expect roll(rows_of("YYnnnn"), :low, 3).loneliest is none
+  expect roll(rows_of("YnYnYn"), :low, 3).loneliest is none
+}
+
+// Measures from one person to every other who stands.
+fn plain_loneliness(rows: [Row], person: Int) -> Int {
+  var nearest = rows.size
+  for other, row in rows {
+    if other == person or row.answer is not :stands { continue }
+    between = rows[min(person, other)..max(person, other)]
+    nearest = min(nearest, between.count(each => each.answer is :sits))
+  }
+
+  nearest
+}
+
+test "nobody beyond the flop is lonelier" (
+  people: List<(Small, Answer)>,
+  start: Start,
+  count: sections.Count,
+) {
+  wave = roll(sorted_rows(people), start, count)
+  flop = wave.flop else return
+  for at in wave.sections[flop].from..wave.rows.size {
+    if wave.rows[at].answer is not :stands { continue }
+    named = wave.loneliest else panic("someone stands, so someone is named")
+    expect plain_loneliness(wave.rows, at) <= plain_loneliness(wave.rows, named)
+  }
+}
