@@ -1,0 +1,66 @@
+// Puts what the wave did into words.
+import ./sections { Section }
+import ./wave { Wave }
+
+// Returns the section's lowest and highest values, whichever way the wave goes.
+pub fn range(rolled: Wave, section: Section, dash: Str = " to ") -> Text {
+  (first, last) = (rolled.rows[section.from], rolled.rows[section.to - 1])
+  if first.key == last.key { return first.written }
+  (low, high) = if first.key < last.key { (first, last) } else { (last, first) }
+  "{low.written}{dash}{high.written}"
+}
+
+pub fn fraction(tally: sections.Tally) -> Text {
+  if tally.answered() == 0 { return "no answers" }
+  "{tally.standing.with_commas()} of {tally.answered().with_commas()}"
+}
+
+pub fn headline(rolled: Wave) -> Text {
+  row = rolled.died_at() else return "The wave goes all the way around"
+  "The wave dies at {row.written}"
+}
+
+pub fn evidence(rolled: Wave) -> Text {
+  flop = rolled.flop else return "At least half stand in every section that answered."
+  section = rolled.sections[flop]
+  found = "In the section for {range(rolled, section)}, {fraction(section.tally)} stand"
+  if rolled.sections[..flop].all(earlier => earlier.tally.answered() == 0) {
+    return "{found}, so it never gets going."
+  }
+
+  "{found}: the first share below half."
+}
+
+pub fn census(rolled: Wave, unplaced: Size) -> Text {
+  total = sections.tally(rolled.rows)
+  counts = [
+    "{total.standing.with_commas()} standing",
+    "{total.sitting.with_commas()} seated",
+    "{total.missing.with_commas()} with no answer",
+    "{unplaced.with_commas()} with no value to seat them by",
+  ]
+
+  "{(rolled.rows.size + unplaced).with_noun("row", "rows")}: {counts.join(", ")}."
+}
+
+// Says whether the wave died at once, and would have got going from the other end.
+fn is_backward(rolled: Wave) -> Bool {
+  last = rolled.sections[rolled.sections.size - 1].tally
+  rolled.flop == 0 and last.answered() > 0 and not last.is_below_half()
+}
+
+pub fn summary(rolled: Wave, unplaced: Size) -> List<Text> {
+  var lines: List<Text> = ["{headline(rolled)}. {evidence(rolled)}", census(rolled, unplaced)]
+  if rolled.loneliest is some(at) {
+    lines.push(
+      "The loneliest one standing is {rolled.rows[at].name}, at {rolled.rows[at].written}."
+    )
+  }
+
+  if is_backward(rolled) {
+    other = if rolled.start is :low { "high" } else { "low" }
+    lines.push("The other end is on its feet: try --from {other}.")
+  }
+
+  lines
+}
