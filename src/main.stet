@@ -4,6 +4,7 @@ import csv
 import io
 import system
 import ./crowd
+import ./picture
 import ./sections
 import ./story
 import ./wave
@@ -15,6 +16,7 @@ data Options {
   file: cli.FileOrDash?,      // a CSV file with a header row, or - for standard input
   by: Text?,                  // the column of numbers or dates to seat the crowd by
   stand: Text?,               // who stands: a yes/no column, or a test such as "score >= 50"
+  out: cli.File?,             // where to save the SVG, in place of printing it
   name: Text?,                // the column that names people
   from: wave.Start = :low,    // the end that the wave starts from
   sections: sections.Count?,  // divide the crowd into at most this many sections
@@ -26,6 +28,7 @@ Options is cli.Cli {
   file as "FILE",
   by as "--by COLUMN",
   stand as "--stand TEST",
+  out as "-o --out",
   name as "--name COLUMN",
   from as "--from"
 }
@@ -84,16 +87,26 @@ fn read_crowd(file: cli.FileOrDash?, request: crowd.Request) -> crowd.Crowd {
 
 fn run(options: Options) {
   request = request_of(options)
+  if options.file?.path() is some(input) and options.out is some(out) {
+    is_input = io.is_same_file(input, out.path()) catch e { fail Refusal { message: "{e}" } }
+    if is_input { fail Refusal { message: "--out would replace the CSV file" } }
+  }
+
   crowd.Crowd { rows, unplaced } = read_crowd(options.file, request)
   count = options.sections else sections.usual_count(rows.count(row => row.answer is not :missing))
   rolled = wave.roll(rows, options.from, count)
+  svg = picture.draw(rolled, unplaced)
+  io.save_or_print(options.out?.path(), add => add(svg))
   for line in story.summary(rolled, unplaced) { io.print_error(line) }
 }
 
 fn main() -> u8 {
   options = cli.read<Options>("wave") catch e { return cli.report(e) }
   run(options) catch e {
-    return io.report(2, "wave: {system.unquoted_line(e.message)}")
+    return match e {
+      Refusal(refusal) => io.report(2, "wave: {system.unquoted_line(refusal.message)}")
+      io.Error(reason) => io.report(1, "wave: couldn't write the picture: {reason}")
+    }
   }
 
   0

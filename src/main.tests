@@ -1,5 +1,5 @@
 // These tests run the real main on a simulated machine.
-import server/scenarios { CommandResult, run_command }
+import server/scenarios { CommandResult, read_file, run_command }
 
 const customers = """
   name,spend,back
@@ -75,5 +75,22 @@ test "each mistake is explained" with scenarios {
       `line 2: expected yes or no for name, but found "Ann"`,
     )
     expect_refusal("- --by a --stand b", "the file isn't UTF-8: save it as CSV UTF-8", [0xff])
+  })
+}
+
+test "the picture is printed, or saved" with scenarios {
+  with_tool(() => {
+    printed = run_command("in.csv --by spend --stand back").stdout
+    expect printed.starts_with("<svg") and printed.ends_with("</svg>\n")
+    expect run_command("in.csv --by spend --stand back -o out.svg").stdout == ""
+    expect read_file("out.svg") == printed
+    expect run_command("in.csv --by spend --stand back -o nowhere/out.svg").exit_code == 1
+  })
+}
+
+test "the picture never replaces the file" with scenarios {
+  with_tool(() => {
+    expect_refusal("in.csv --by spend --stand back -o ./in.csv", "--out would replace the CSV file")
+    expect read_file("in.csv") == customers
   })
 }
