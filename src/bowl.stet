@@ -7,13 +7,13 @@ pub data Point { x: F64, y: F64 }
 
 pub fn Point.moved(self, right: F64, down: F64) -> Point { Point { x: @x + right, y: @y + down } }
 
-pub const width = 2400
-pub const middle = 1200.0
+pub const width = 2560
+pub const middle = 1280.0
 
 // An ellipse around the middle of the picture.
 pub data Ring { y: F64, half_width: F64, half_depth: F64 }
 
-pub const touchline = Ring { y: 1045.0, half_width: 440.0, half_depth: 175.0 }
+pub const touchline = Ring { y: 1022.0, half_width: 410.0, half_depth: 158.0 }
 pub const back_row = Ring { y: 1020.0, half_width: 810.0, half_depth: 425.0 }
 
 // The railing stands on this. It's far enough out in front that the ribbon never hides the crowd.
@@ -57,7 +57,7 @@ pub fn plan(figure_counts: [Size], start: wave.Start) -> Plan {
   total = weights.sum()
 
   spacing = (stands_area / total).sqrt()
-  tiers = (305.0 / spacing).round().to_int_clamped(3, 16)
+  tiers = (310.0 / spacing).round().to_int_clamped(3, 16)
   var wedges = List<Wedge>(), done = 0.0
   for at, weight in weights {
     (from, to) = (angle_after(done / total, start), angle_after((done + weight) / total, start))
@@ -65,7 +65,7 @@ pub fn plan(figure_counts: [Size], start: wave.Start) -> Plan {
     done += weight
   }
 
-  Plan { wedges, tiers, scale: min(spacing / 50.0, 1.6) }
+  Plan { wedges, tiers, scale: min(spacing / 59.0, 1.5) }
 }
 
 const stands_area =
@@ -75,11 +75,12 @@ const stands_area =
 // a section there takes more of an angle to hold the same crowd.
 fn angle_after(part: F64, start: wave.Start) -> F64 {
   even = between(gate_angle, tau - gate_angle, part)
-  angle = even - 0.08 * (tau * 2.0 * part).sin()
+  angle = even - 0.05 * (tau * 2.0 * part).sin()
   if start is :low { angle } else { tau - angle }
 }
 
 fn seats(from: F64, to: F64, count: Size, tiers: Size) -> List<Point> {
+  aisle = min(0.025 / (to - from).abs(), 0.1)
   var places = List<(F64, Point)>()
   for tier in 0..tiers {
     // The back row is about twice as long as the front row.
@@ -90,7 +91,8 @@ fn seats(from: F64, to: F64, count: Size, tiers: Size) -> List<Point> {
     for seat in 0..in_tier {
       // Staggered rows let each face show between the two in front.
       part = (F64(seat) + if tier % 2 == 0 { 0.4 } else { 0.6 }) / F64(in_tier)
-      places.push((part, ring.at(between(from, to, part)).moved(0.0, 40.0 / F64(tiers))))
+      angle = between(from, to, between(aisle, 1.0 - aisle, part))
+      places.push((part, ring.at(angle).moved(0.0, 40.0 / F64(tiers))))
     }
   }
 

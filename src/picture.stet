@@ -2,17 +2,19 @@
 import markup
 import ./bowl
 import ./figures
+import ./spectators
 import ./stadium
 import ./story
 import ./wave { Wave }
 
 const materials: Html = embed "art/materials.svg"
+const shapes: Html = embed "art/spectators.svg"
 const font = "'Arial Rounded MT Bold', Nunito, 'Trebuchet MS', 'DejaVu Sans', sans-serif"
 
 pub fn draw(rolled: Wave, unplaced: Size) -> Text {
   group = figures.group_size(rolled.rows.size + unplaced)
-  crowd = rolled.sections.map(section => figures.of_section(rolled, section, group))
-  plan = bowl.plan(crowd.map(section => section.size), rolled.start)
+  modeled = rolled.sections.map(section => figures.of_section(rolled, section, group))
+  plan = bowl.plan(modeled.map(section => section.size), rolled.start)
   (width, height) = (bowl.width, 2100)
   svg: Html = """
     <svg xmlns='http://www.w3.org/2000/svg' viewBox='0 0 {width} {height}' role='img'
@@ -20,9 +22,10 @@ pub fn draw(rolled: Wave, unplaced: Size) -> Text {
       stroke-linecap='round' stroke-linejoin='round'>
     <title>{story.headline(rolled)}</title>
     <desc>{story.evidence(rolled)} {story.census(rolled, unplaced)}</desc>
-    <defs>{materials}</defs>
+    <defs>{materials}{shapes}</defs>
     <rect width='{width}' height='{height}' fill='url(#backdrop)'/>
     {stadium.draw(plan)}
+    {spectators.draw(rolled, modeled, plan, group)}
     </svg>
 
     """

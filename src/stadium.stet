@@ -24,7 +24,7 @@ pub fn draw(plan: bowl.Plan) -> Html {
 fn floodlights() -> Html {
   var masts = List<Html>(), lamps = List<Html>()
   for side in [-1.0, 1.0] {
-    head = Point { x: middle + side * 1040.0, y: 250.0 }
+    head = Point { x: middle + side * 1090.0, y: 250.0 }
     foot = Point { x: middle + side * 965.0, y: 960.0 }
     masts.push(clay.stroke([foot, head.moved(-side * 22.0, 340.0), head], "#8fa3bd", 24.0))
     place = "translate({clay.pair(head)}) rotate({-side * 12.0})"
@@ -108,8 +108,8 @@ fn pitch(edit rng: random.Rng) -> Html {
   var grass: List<Html> = [clay.slab(clay.lumpy_arc(touchline, 0.0, tau), "#62b254")]
   center = Point { x: middle, y: touchline.y }
   for stripe in 0..5 {
-    left = clay.pair(center.moved(F64(stripe * 134 - 302), -104.0))
-    grass.push("<path d='M{left}h68v208h-68z' fill='#76c263'/>")
+    left = clay.pair(center.moved(F64(stripe * 121 - 272), -94.0))
+    grass.push("<path d='M{left}h60v188h-60z' fill='#76c263'/>")
   }
 
   for print in 0..9 {
@@ -118,7 +118,7 @@ fn pitch(edit rng: random.Rng) -> Html {
   }
 
   markings: Html = """
-    <g transform='translate({clay.pair(center)})' fill='none' stroke='#fffaf0' stroke-width='7'>
+    <g transform='translate({clay.pair(center)}) scale(.9)' fill='none' stroke='#fffaf0' stroke-width='7'>
     <path d='M-304-104Q0-109 303-103Q308 0 304 105Q0 100-303 104Q-308 0-304-104M1-105Q-3 0 1 102'/>
     <path d='M-304-56h82q4 56 0 112h-82M304-56h-82q-4 56 0 112h82'/><ellipse rx='66' ry='36'/>
     <path d='M-306 30l-22-34v-62l22 34M306 30l22-34v-62l-22 34' stroke-width='9'/>
