@@ -7,6 +7,10 @@ pub data Point { x: F64, y: F64 }
 
 pub fn Point.moved(self, right: F64, down: F64) -> Point { Point { x: @x + right, y: @y + down } }
 
+pub fn Point.toward(self, other: Point, part: F64) -> Point {
+  Point { x: between(@x, other.x, part), y: between(@y, other.y, part) }
+}
+
 pub const width = 2560
 pub const middle = 1280.0
 

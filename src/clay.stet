@@ -41,6 +41,9 @@ pub fn stroke(points: [Point], color: Str, width: F64) -> Html {
 // Lights the parts as one lump of clay.
 pub fn molded(parts: [Html]) -> Html { "<g filter='url(#clay)'>{Html.join(parts)}</g>\n" }
 
+// The same, for something as fat as the ribbon.
+pub fn plump(parts: [Html]) -> Html { "<g filter='url(#sausage)'>{Html.join(parts)}</g>\n" }
+
 pub fn thumbprint(at: Point, size: F64, edit rng: random.Rng) -> Html {
   place = "translate({pair(at)}) rotate({rng.below(360)}) scale({size.round_to(2)})"
   "<use href='#thumbprint' transform='{place}'/>"

@@ -2,6 +2,7 @@
 import markup
 import ./bowl
 import ./figures
+import ./ribbon
 import ./spectators
 import ./stadium
 import ./story
@@ -26,6 +27,7 @@ pub fn draw(rolled: Wave, unplaced: Size) -> Text {
     <rect width='{width}' height='{height}' fill='url(#backdrop)'/>
     {stadium.draw(plan)}
     {spectators.draw(rolled, modeled, plan, group)}
+    {ribbon.draw(rolled, plan)}
     </svg>
 
     """

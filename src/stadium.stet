@@ -26,8 +26,8 @@ fn floodlights() -> Html {
   for side in [-1.0, 1.0] {
     head = Point { x: middle + side * 1090.0, y: 250.0 }
     foot = Point { x: middle + side * 965.0, y: 960.0 }
-    masts.push(clay.stroke([foot, head.moved(-side * 22.0, 340.0), head], "#8fa3bd", 24.0))
-    place = "translate({clay.pair(head)}) rotate({-side * 12.0})"
+    masts.push(clay.stroke([foot, head], "#8fa3bd", 24.0))
+    place = "translate({clay.pair(head)}) rotate({side * 10.0})"
     masts.push(
       "<rect x='-76' y='-52' width='152' height='104' rx='26' fill='#7489a8' transform='{place}'/>"
     )
@@ -71,8 +71,7 @@ fn concourse(plan: bowl.Plan, edit rng: random.Rng) -> Html {
 
   for print in 0..34 {
     angle = (F64(print) + rng.float()) * tau / 34.0
-    (inner, outer, out) = (back_row.at(angle), rim.at(angle), 0.4 + rng.float() * 0.35)
-    at = Point { x: bowl.between(inner.x, outer.x, out), y: bowl.between(inner.y, outer.y, out) }
+    at = back_row.at(angle).toward(rim.at(angle), 0.4 + rng.float() * 0.35)
     parts.push(clay.thumbprint(at, 1.05 + rng.float() * 0.4, edit rng))
   }
 

@@ -10,7 +10,7 @@
   <stop offset="1" stop-color="#9cc9d6"/>
 </radialGradient>
 
-<!-- Rounds a shape's edges, dents its surface and gives it a shadow. It moves nothing, so the ribbon can use it. -->
+<!-- Rounds a shape's edges, dents its surface and gives it a shadow. Neither of these moves anything, so heights stay true. -->
 <filter id="clay" filterUnits="userSpaceOnUse" x="0" y="0" width="100%" height="100%" color-interpolation-filters="sRGB">
   <feGaussianBlur in="SourceAlpha" stdDeviation="5" result="mound"/>
   <feTurbulence type="fractalNoise" baseFrequency=".014" numOctaves="2" seed="4" result="dents"/>
@@ -22,6 +22,23 @@
   <feComposite in="SourceGraphic" in2="light" operator="arithmetic" k1=".9" k2=".29" result="lit"/>
   <feComposite in="lit" in2="SourceAlpha" operator="in"/>
   <feDropShadow dx="3" dy="6" stdDeviation="4" flood-color="#35203f" flood-opacity=".35"/>
+</filter>
+<filter id="sausage" filterUnits="userSpaceOnUse" x="0" y="0" width="100%" height="100%" color-interpolation-filters="sRGB">
+  <feGaussianBlur in="SourceAlpha" stdDeviation="10" result="mound"/>
+  <feTurbulence type="fractalNoise" baseFrequency=".028" numOctaves="2" seed="4" result="dents"/>
+  <feComposite in="mound" in2="dents" operator="arithmetic" k2=".76" k3=".24" result="surface"/>
+  <feDiffuseLighting in="surface" surfaceScale="26" diffuseConstant="1" lighting-color="#fff" result="rough">
+    <feDistantLight azimuth="240" elevation="52"/>
+  </feDiffuseLighting>
+  <feGaussianBlur in="rough" stdDeviation="1.8" result="light"/>
+  <feComposite in="SourceGraphic" in2="light" operator="arithmetic" k1=".8" k2=".4" result="lit"/>
+  <feSpecularLighting in="surface" surfaceScale="26" specularConstant=".35" specularExponent="22" lighting-color="#fff">
+    <feDistantLight azimuth="240" elevation="35"/>
+  </feSpecularLighting>
+  <feGaussianBlur stdDeviation="2.5" result="gleam"/>
+  <feComposite in="gleam" in2="lit" result="waxy"/>
+  <feComposite in="waxy" in2="SourceAlpha" operator="in"/>
+  <feDropShadow dx="5" dy="11" stdDeviation="6" flood-color="#35203f" flood-opacity=".35"/>
 </filter>
 <filter id="soft" x="-20%" y="-20%" width="140%" height="140%"><feGaussianBlur stdDeviation="22"/></filter>
 
