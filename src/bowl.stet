@@ -11,6 +11,13 @@ pub fn Point.toward(self, other: Point, part: F64) -> Point {
   Point { x: between(@x, other.x, part), y: between(@y, other.y, part) }
 }
 
+pub data Area { center: Point, width: F64, height: F64 }
+
+pub fn Area.overlaps(self, other: Area) -> Bool {
+  (@center.x - other.center.x).abs() * 2.0 < @width + other.width
+    and (@center.y - other.center.y).abs() * 2.0 < @height + other.height
+}
+
 pub const width = 2560
 pub const middle = 1280.0
 

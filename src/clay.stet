@@ -38,6 +38,13 @@ pub fn stroke(points: [Point], color: Str, width: F64) -> Html {
   "<path d='{line(points)}' fill='none' stroke='{color}' stroke-width='{number(width)}'/>"
 }
 
+pub fn plaque(area: bowl.Area, color: Str) -> Html {
+  corner = area.center.moved(-area.width / 2.0, -area.height / 2.0)
+  (x, y, width, height) =
+    (number(corner.x), number(corner.y), number(area.width), number(area.height))
+  "<rect x='{x}' y='{y}' width='{width}' height='{height}' rx='18' fill='{color}'/>"
+}
+
 // Lights the parts as one lump of clay.
 pub fn molded(parts: [Html]) -> Html { "<g filter='url(#clay)'>{Html.join(parts)}</g>\n" }
 

@@ -2,6 +2,7 @@
 import markup
 import ./bowl
 import ./figures
+import ./labels
 import ./ribbon
 import ./spectators
 import ./stadium
@@ -26,8 +27,10 @@ pub fn draw(rolled: Wave, unplaced: Size) -> Text {
     <defs>{materials}{shapes}</defs>
     <rect width='{width}' height='{height}' fill='url(#backdrop)'/>
     {stadium.draw(plan)}
+    {labels.of_sections(rolled, plan)}
     {spectators.draw(rolled, modeled, plan, group)}
     {ribbon.draw(rolled, plan)}
+    {labels.of_loneliest(rolled, modeled, plan)}
     </svg>
 
     """

@@ -1,5 +1,5 @@
 import ./crowd
-import ./helpers { Small, row, sorted_rows }
+import ./helpers { Small, row, rows_of, sorted_rows }
 import ./question { Answer }
 import ./sections
 
@@ -28,4 +28,16 @@ test "a name can't become markup" {
   svg = draw(wave.roll(rows, :low, 1), 0)
   expect svg.contains("&lt;script&gt;&amp;")
   expect not svg.contains("<script") and not svg.contains("\u{1}")
+}
+
+test "each section is labeled with its range and its count" {
+  svg = draw(wave.roll(rows_of("YYn???nnY"), each(wave.Start.all), 3), 0)
+  for label in ["0 – 2", "2 of 3", "3 – 5", "no answers", "6 – 8", "1 of 3"] {
+    expect svg.contains(">{label}</text>")
+  }
+}
+
+test "only someone beyond the flop is labeled by name" {
+  expect draw(wave.roll(rows_of("YYYnYn"), :low, 2), 0).contains(">fan 4</text>")
+  expect not draw(wave.roll(rows_of(each("YYYnnn", "YYYYYn")), :low, 2), 0).contains("loneliest")
 }

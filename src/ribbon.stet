@@ -2,7 +2,7 @@
 import markup
 import math { tau }
 import random
-import ./bowl { Point, rim }
+import ./bowl { Area, Point, rim }
 import ./clay
 import ./gauge { Knot, above }
 import ./stadium
@@ -111,7 +111,7 @@ fn flop_at(angle: F64, start: wave.Start) -> Flop {
   puddle = if is_at_back {
     rim.at(angle).moved(direction.x * 34.0, 26.0)
   } else {
-    rim.grown(84.0).at(angle).moved(direction.x * 30.0, stadium.wall_height + 70.0 * angle.cos())
+    rim.grown(84.0).at(angle).moved(direction.x * 30.0, stadium.wall_height + 90.0 * angle.cos())
   }
 
   Flop { fold, direction, puddle, is_at_back }
@@ -140,13 +140,37 @@ fn tongue(fall: Flop, edit rng: random.Rng) -> Html {
     """
 }
 
+// The toothpick runs from `foot` to `top`, and the paper flies to one `side`, which is -1 or 1.
+data Flag { foot: Point, top: Point, side: F64, width: F64 }
+
 // The flag flies away from the stadium, so that it covers no measurement.
-fn flag(fall: Flop, value: Str) -> Html {
+fn plant_flag(fall: Flop, value: Str) -> Flag {
   side = if fall.fold.x < bowl.middle { -1.0 } else { 1.0 }
-  foot = if fall.is_at_back { fall.fold } else { fall.puddle.moved(side * 36.0, 4.0) }
-  top = foot.moved(side * 12.0, if fall.is_at_back { -218.0 } else { -126.0 })
+  foot = if fall.is_at_back { fall.fold } else { fall.puddle.moved(side * 40.0, 4.0) }
+  top = foot.moved(side * 12.0, if fall.is_at_back { -290.0 } else { -130.0 })
   room = bowl.middle - (top.x - bowl.middle).abs() - 12.0
-  width = min(max(clay.text_width(value, 54.0) + 56.0, 190.0), room)
+  Flag { foot, top, side, width: min(max(clay.text_width(value, 54.0) + 56.0, 190.0), room) }
+}
+
+// Returns the areas of the flag and the fallen clay, which labels have to keep out of.
+pub fn obstacles(rolled: Wave, plan: bowl.Plan) -> List<Area> {
+  (some(flop), some(row)) = (rolled.flop, rolled.died_at()) else return []
+  fall = flop_at(plan.wedges[flop].from, rolled.start)
+  Flag { foot, top, side, width } = plant_flag(fall, row.written)
+  [
+    Area { center: top.moved(side * width / 2.0, 44.0), width: width + 16.0, height: 124.0 },
+    Area { center: foot.toward(top, 0.5), width: 24.0, height: foot.y - top.y },
+    Area { center: fall.puddle, width: 170.0, height: 60.0 },
+    Area {
+      center: fall.fold.toward(fall.puddle, 0.5).moved(fall.direction.x * 20.0, 0.0),
+      width: (fall.puddle.x - fall.fold.x).abs() + 80.0,
+      height: fall.puddle.y - fall.fold.y,
+    },
+  ]
+}
+
+fn flag(fall: Flop, value: Str) -> Html {
+  Flag { foot, top, side, width } = plant_flag(fall, value)
   (far, center) = (top.moved(side * width, 0.0), top.moved(side * (width / 2.0 - 6.0), 0.0))
   paper = [top, far.moved(0.0, -4.0), far.moved(-side * 20.0, 48.0), far.moved(0.0, 100.0)]
   outline = clay.line(paper + [top.moved(-side * 5.0, 98.0)])
