@@ -83,3 +83,21 @@ fn groups_of(answer: Answer, rows: [Row], from: Size, to: Size, group: Size) -> 
   if count > 0 { figures.push(Figure { answer, count, first_row }) }
   figures
 }
+
+// Returns how many rows each coat outside the stadium stands for.
+pub fn of_unplaced(unplaced: Size, group: Size) -> List<Size> {
+  require group >= 1
+  claim result.sum() == unplaced
+  claim every count in result { 1 <= count <= group }
+
+  var counts = List<Size>(), left = unplaced
+  while left > 0 {
+    invariant counts.sum() + left == unplaced
+
+    count = min(left, group)
+    counts.push(count)
+    left -= count
+  }
+
+  counts
+}

@@ -95,7 +95,7 @@ fn run(options: Options) {
   crowd.Crowd { rows, unplaced } = read_crowd(options.file, request)
   count = options.sections else sections.usual_count(rows.count(row => row.answer is not :missing))
   rolled = wave.roll(rows, options.from, count)
-  svg = picture.draw(rolled, unplaced)
+  svg = picture.draw(rolled, unplaced, request)
   io.save_or_print(options.out?.path(), add => add(svg))
   for line in story.summary(rolled, unplaced) { io.print_error(line) }
 }

@@ -1,7 +1,8 @@
-import ./crowd
 import ./helpers { Small, row, rows_of, sorted_rows }
 import ./question { Answer }
 import ./sections
+
+const request = crowd.Request { by: "spend", stand: "back" }
 
 type People = List<(Small, Answer)> where it.size > 0
 
@@ -10,7 +11,7 @@ test "each row is one figure, in the right pose" (
   start: wave.Start,
   count: sections.Count,
 ) {
-  svg = draw(wave.roll(sorted_rows(people), start, count), 0)
+  svg = draw(wave.roll(sorted_rows(people), start, count), 0, request)
   for (answer, shape, words) in [
     (Answer.stands, "stands", "standing"),
     (Answer.sits, "sits", "seated"),
@@ -25,19 +26,52 @@ test "each row is one figure, in the right pose" (
 test "a name can't become markup" {
   var rows: List<crowd.Row> = [row(1, :sits), row(2, :sits), row(3, :stands)]
   rows[2].name = "</text><script>&\u{1}"
-  svg = draw(wave.roll(rows, :low, 1), 0)
+  svg = draw(wave.roll(rows, :low, 1), 0, request)
   expect svg.contains("&lt;script&gt;&amp;")
   expect not svg.contains("<script") and not svg.contains("\u{1}")
 }
 
 test "each section is labeled with its range and its count" {
-  svg = draw(wave.roll(rows_of("YYn???nnY"), each(wave.Start.all), 3), 0)
+  svg = draw(wave.roll(rows_of("YYn???nnY"), each(wave.Start.all), 3), 0, request)
   for label in ["0 – 2", "2 of 3", "3 – 5", "no answers", "6 – 8", "1 of 3"] {
     expect svg.contains(">{label}</text>")
   }
 }
 
 test "only someone beyond the flop is labeled by name" {
-  expect draw(wave.roll(rows_of("YYYnYn"), :low, 2), 0).contains(">fan 4</text>")
-  expect not draw(wave.roll(rows_of(each("YYYnnn", "YYYYYn")), :low, 2), 0).contains("loneliest")
+  expect draw(wave.roll(rows_of("YYYnYn"), :low, 2), 0, request).contains(">fan 4</text>")
+  expect not draw(wave.roll(rows_of(each("YYYnnn", "YYYYYn")), :low, 2), 0, request)
+    .contains("loneliest")
+}
+
+// Adds up the rows that the figures with this ending in their tooltips stand for.
+fn rows_drawn(svg: Str, ending: Str) -> Int {
+  svg.lines().filter(line => line.contains("{ending}</title>")).sum(line => {
+    title = line.cut_text("<title>").1 else panic("the line has a title")
+    title.cut_text(" row").0.replace(",", "").to_int() else 1
+  })
+}
+
+test "a large crowd is grouped, says so, and still adds up" {
+  rows = List.filled_by(2500, at => row(u8(at / 10), match at % 7 {
+    0 => :missing
+    1..=2 => :stands
+    else => :sits
+  }))
+
+  svg = draw(wave.roll(rows, :low, 12), 13, request)
+  expect svg.contains(">Each figure is up to 5 rows")
+  expect rows_drawn(svg, ": standing") == 714
+  expect rows_drawn(svg, ": seated") == 1428
+  expect rows_drawn(svg, ": no answer") == 358
+  expect rows_drawn(svg, " with no place") == 13
+}
+
+test "the caption says what was asked, and accounts for every row" {
+  svg = draw(wave.roll(rows_of("YYn?"), :low, 2), 2, request)
+  expect svg.contains(">The wave dies at 2</text>")
+  expect svg.contains("Seated by “spend”") and svg.contains("Standing if “back”")
+  expect svg.contains(">6 rows: 2 standing, 1 seated, 1 with no answer, 2 with no value")
+  expect svg.count(" with no place</title>") == 2
+  expect not svg.contains("Each figure is up to")
 }

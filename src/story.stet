@@ -1,4 +1,5 @@
 // Puts what the wave did into words.
+import ./figures
 import ./sections { Section }
 import ./wave { Wave }
 
@@ -43,6 +44,13 @@ pub fn census(rolled: Wave, unplaced: Size) -> Text {
   "{(rolled.rows.size + unplaced).with_noun("row", "rows")}: {counts.join(", ")}."
 }
 
+// Returns none if every figure is one row.
+pub fn grouping(group: Size) -> Text? {
+  if group == 1 { return none }
+  "Each figure is up to {group.with_commas()} rows of one section with the same answer, "
+    + "and is smaller if it has fewer. Heights count every row."
+}
+
 // Says whether the wave died at once, and would have got going from the other end.
 fn is_backward(rolled: Wave) -> Bool {
   last = rolled.sections[rolled.sections.size - 1].tally
@@ -51,6 +59,7 @@ fn is_backward(rolled: Wave) -> Bool {
 
 pub fn summary(rolled: Wave, unplaced: Size) -> List<Text> {
   var lines: List<Text> = ["{headline(rolled)}. {evidence(rolled)}", census(rolled, unplaced)]
+  if grouping(figures.group_size(rolled.rows.size + unplaced)) is some(note) { lines.push(note) }
   if rolled.loneliest is some(at) {
     lines.push(
       "The loneliest one standing is {rolled.rows[at].name}, at {rolled.rows[at].written}."

@@ -1,0 +1,123 @@
+// The words above the stadium, and the key below it.
+import markup
+import unicode
+import ./bowl { Area, Point, middle }
+import ./clay
+import ./crowd
+import ./figures
+import ./question { Answer }
+import ./ribbon
+import ./spectators { Seat }
+import ./story
+import ./wave { Wave }
+
+// The stadium is moved down by this much, so that its flag can't reach the title.
+pub const header_room = 130
+
+const room = 2240.0
+const footer_top = 2075.0
+
+pub fn header(rolled: Wave, request: crowd.Request) -> Html {
+  color = if rolled.flop is none { "#23855a" } else { "#d5301f" }
+  title = clay.lettering(story.headline(rolled), Point { x: middle, y: 92.0 }, 104.0, room, color)
+  (by, stand) = (unicode.truncate(request.by, 60), unicode.truncate(request.stand, 80))
+  order = if rolled.start is :low { "lowest" } else { "highest" }
+  asked = "Seated by “{by}”, {order} first. Standing if “{stand}”."
+  rounded: Html = "<g stroke='{color}' stroke-width='5'>{title}</g>"
+  Html.join([clay.molded([rounded]), centered(asked, 192.0, 38.0)])
+}
+
+fn centered(words: Str, y: F64, size: F64) -> Html {
+  clay.lettering(words, Point { x: middle, y }, size, room)
+}
+
+// The picture ends at `bottom`, which depends on how much there is to say.
+pub data Footer { drawing: Html, bottom: Int }
+
+pub fn footer(rolled: Wave, unplaced: Size, group: Size) -> Footer {
+  var parts: List<Html> = [centered(story.evidence(rolled), footer_top + 58.0, 38.0)]
+  parts.push(key(footer_top + 200.0))
+
+  var y = footer_top + 320.0
+  parts.push(centered(story.census(rolled, unplaced), y, 28.0))
+  y += 44.0
+  parts.push(centered(story.grouping(group) else "Each figure is one row.", y, 28.0))
+  if unplaced > 0 {
+    parts.push(lost_property(figures.of_unplaced(unplaced, group), group, edit y))
+  }
+
+  height = y + 52.0 - footer_top
+  center = Point { x: middle, y: footer_top + height / 2.0 }
+  slab = clay.molded([clay.plaque(Area { center, width: room + 120.0, height }, "#f6ead0")])
+  bottom = (y + 100.0).ceil().to_int() else panic("the coats fill only a few lines")
+  Footer { drawing: Html.join([slab] + parts), bottom }
+}
+
+// The samples stand on the line `y`, with their words below.
+fn key(y: F64) -> Html {
+  var parts = List<Html>()
+  samples: List<(F64, Answer, Text)> = [
+    (230.0, :stands, "yes"),
+    (350.0, :sits, "no"),
+    (500.0, :missing, "no answer"),
+  ]
+
+  for (x, answer, words) in samples {
+    parts.push(spectators.placed(spectators.model(answer, :chair, 3), Point { x, y }, 1.3, words))
+    parts.push(under(words, x, y))
+  }
+
+  for at, seat in Seat.all {
+    place = "translate({720 + at * 78} {clay.number(y)}) scale(1.3)"
+    parts.push("<use href='#{seat}' transform='{place}'/>")
+  }
+
+  parts.push(under("lowest values to highest", 876.0, y))
+  parts.push(clay.plump([clay.stroke(squiggle(1370.0, y), ribbon.red, 44.0)]))
+  parts.push(under("height: the share who stand", 1370.0, y))
+  parts.push(clay.molded([fence(1810.0, y)]))
+  parts.push(under("railing = 50%, post = 100%", 1810.0, y))
+  parts.push(clay.stroke(squiggle(2210.0, y), ribbon.thread_color, 5.0))
+  parts.push(under("the share after the flop", 2210.0, y))
+  Html.join(parts)
+}
+
+fn under(words: Str, x: F64, y: F64) -> Html {
+  clay.lettering(words, Point { x, y: y + 38.0 }, 26.0, 440.0, "#5b468e")
+}
+
+fn squiggle(x: F64, y: F64) -> List<Point> {
+  clay.sweep(-3.0, 3.0).map(turn => Point { x: x + turn * 40.0, y: y - 42.0 + 16.0 * turn.sin() })
+}
+
+fn fence(x: F64, y: F64) -> Html {
+  """
+    <g transform='translate({clay.pair(Point { x, y })})' fill='none' stroke-width='7'>
+    <path d='M-100 0h200M-100-44h200M-80 0v-44M-40 0v-44M40 0v-44M80 0v-44'
+      stroke='{ribbon.railing_color}'/>
+    <path d='M0 0v-88m-10 0h20' stroke='#5b468e'/></g>
+    """
+}
+
+// Rows with no value have no place in the bowl, so their coats wait here. This moves `y` past them.
+fn lost_property(counts: [Size], group: Size, edit y: F64) -> Html {
+  y += 62.0
+  var parts: List<Html> = [
+    centered("Lost property: the rows with no value to seat them by", y, 26.0),
+  ]
+  (per_line, scale) = if counts.size <= 108 { (36, 1.15) } else { (72, 0.6) }
+  y += 24.0
+  for line in counts.chunks(per_line) {
+    y += 52.0 * scale
+    for at, count in line {
+      x = middle + (F64(at) - F64(line.size - 1) / 2.0) * 52.0 * scale
+      size = scale * spectators.size_of(count, group)
+      title = "{count.with_noun("row", "rows")} with no place"
+      parts.push(
+        spectators.placed(spectators.model(:missing, :chair, at), Point { x, y }, size, title)
+      )
+    }
+  }
+
+  Html.join(parts)
+}
