@@ -5,8 +5,10 @@
   the benches (the lowest values). Something that's only true of high values would die at once, so
   `--from high` starts it at the armchairs.
 - **How exact is "the value at which the wave died"?** A share belongs to a section, so the flag
-  gives the first value that the wave meets in the first section below half. The picture states that
-  section's range, and `--sections` makes it finer or coarser.
+  gives the first value that the wave meets in the first section below half. Even sections would
+  put that up to a section away from a clean break, so the aisle before that section is moved to
+  where those standing have their greatest lead. That makes the drop between those two sections look
+  as sharp as it can. No aisle is added, so a dip that leaves its section at half doesn't count.
 - **Is a row with no seating value a "missing answer"?** It has no place in the order, so it's a
   coat on a seat outside the stadium, and is counted apart.
 

@@ -76,7 +76,7 @@ pub fn plan(figure_counts: [Size], start: wave.Start) -> Plan {
     done += weight
   }
 
-  Plan { wedges, tiers, scale: min(spacing / 59.0, 1.5) }
+  Plan { wedges, tiers, scale: min(spacing / 59.0, 2.0) }
 }
 
 const stands_area =

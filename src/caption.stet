@@ -74,16 +74,16 @@ fn key(y: F64) -> Html {
 
   parts.push(under("lowest values to highest", 876.0, y))
   parts.push(clay.plump([clay.stroke(squiggle(1370.0, y), ribbon.red, 44.0)]))
-  parts.push(under("height: the share who stand", 1370.0, y))
+  parts.push(under("height = share standing", 1370.0, y))
   parts.push(clay.molded([fence(1810.0, y)]))
   parts.push(under("railing = 50%, post = 100%", 1810.0, y))
   parts.push(clay.stroke(squiggle(2210.0, y), ribbon.thread_color, 5.0))
-  parts.push(under("the share after the flop", 2210.0, y))
+  parts.push(under("after the flop", 2210.0, y))
   Html.join(parts)
 }
 
 fn under(words: Str, x: F64, y: F64) -> Html {
-  clay.lettering(words, Point { x, y: y + 38.0 }, 26.0, 440.0, "#5b468e")
+  clay.lettering(words, Point { x, y: y + 38.0 }, 26.0, 390.0, "#5b468e")
 }
 
 fn squiggle(x: F64, y: F64) -> List<Point> {

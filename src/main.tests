@@ -23,7 +23,7 @@ test "the summary says where the wave died" with scenarios {
     result = run_command("in.csv --by spend --stand back --sections 2")
     expect result.exit_code == 0
     expect result.stderr.lines() == [
-      "The wave dies at 5. In the section for 5 to 8, 1 of 4 stand: the first share below half.",
+      "The wave dies at 4. In the section for 4 to 8, 1 of 5 stand: the first share below half.",
       "9 rows: 3 standing, 4 seated, 1 with no answer, 1 with no value to seat them by.",
       "The loneliest one standing is Ed, at 5.",
     ]
@@ -44,6 +44,7 @@ test "a wave can survive" with scenarios {
   with_tool(() => {
     result = run_command("in.csv --by spend --stand 'name != Bo' --sections 2")
     expect result.stderr.starts_with("The wave goes all the way around.")
+    expect result.stderr.contains("9 rows: 7 standing, 1 seated, 1 with no value to seat them by.")
   })
 }
 

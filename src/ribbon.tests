@@ -13,7 +13,7 @@ fn lettering(svg: Str) -> List<Text> {
 }
 
 test "the beads give each share, and the flag gives the value" {
-  expect lettering(drawn("YYYYYnYnnYYn", 4)) == ["100%", "66%", "33%", "66%", "died at", "6"]
+  expect lettering(drawn("YYYYYnYnnYYn", 4)) == ["100%", "100%", "25%", "66%", "died at", "5"]
 }
 
 test "a wave that survives has no flag" { expect lettering(drawn("YYYn", 2)) == ["100%", "50%"] }

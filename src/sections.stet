@@ -54,6 +54,48 @@ pub fn divide(rows: [Row], wanted: Count) -> List<Section> {
   sections
 }
 
+// An even division seldom falls just where the crowd stops standing. This moves the aisle before
+// section `flop` to the place where those standing have their greatest lead over those sitting.
+pub fn move_aisle(take sections: List<Section>, rows: [Row], flop: Size) -> List<Section> {
+  proved require is_division_of(sections, rows)
+  require 0 < flop < sections.size and sections[flop].tally.is_below_half()
+  claim is_division_of(result, rows)
+
+  (from, to) = (sections[flop - 1].from, sections[flop].to)
+  aisle =
+    greatest_lead(rows, from, to, sections[flop].from) else panic("the old aisle is between these")
+  sections[flop - 1] = Section { from, to: aisle, tally: tally(rows[from..aisle]) }
+  sections[flop] = Section { from: aisle, to, tally: tally(rows[aisle..to]) }
+  sections
+}
+
+// Of equally good places, this takes the one that's closest to `near`.
+fn greatest_lead(rows: [Row], from: Size, to: Size, near: Size) -> Size? {
+  require from < to <= rows.size
+  claim if result is some(at) { from < at < to and rows[at - 1].key != rows[at].key }
+
+  var best: Size? = none, best_score = (0, 0), lead = 0
+  for at in from + 1..to {
+    invariant if best is some(found) {
+      from < found < to and rows[found - 1].key != rows[found].key
+    }
+
+    lead += match rows[at - 1].answer {
+      :stands => 1
+      :sits => -1
+      :missing => 0
+    }
+
+    score = (lead, -(at - near).abs())
+    if is_break(rows, at) and (best is none or score > best_score) {
+      best = at
+      best_score = score
+    }
+  }
+
+  best
+}
+
 // The sections follow each other from the first row to the last, each is counted correctly, and
 // none ends between equal values.
 pub spec fn is_division_of(sections: [Section], rows: [Row]) -> Bool {

@@ -34,12 +34,12 @@ pub fn evidence(rolled: Wave) -> Text {
 
 pub fn census(rolled: Wave, unplaced: Size) -> Text {
   total = sections.tally(rolled.rows)
-  counts = [
-    "{total.standing.with_commas()} standing",
-    "{total.sitting.with_commas()} seated",
-    "{total.missing.with_commas()} with no answer",
-    "{unplaced.with_commas()} with no value to seat them by",
-  ]
+  var counts: List<Text> = ["{total.standing.with_commas()} standing"]
+  counts.push("{total.sitting.with_commas()} seated")
+  if total.missing > 0 { counts.push("{total.missing.with_commas()} with no answer") }
+  if unplaced > 0 {
+    counts.push("{unplaced.with_commas()} with no value to seat them by")
+  }
 
   "{(rolled.rows.size + unplaced).with_noun("row", "rows")}: {counts.join(", ")}."
 }

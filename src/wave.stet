@@ -36,10 +36,18 @@ pub fn roll(take seated: List<Row>, start: Start, section_count: sections.Count)
   }
 
   rows = if start is :low { seated } else { seated.reversed() }
-  divided = sections.divide(rows, section_count)
-  flop = divided.find_where(section => section.tally.is_below_half())
+  var divided = sections.divide(rows, section_count)
+  if first_below_half(divided) is some(at) and at > 0 {
+    divided = sections.move_aisle(divided, rows, at)
+  }
+
+  flop = first_below_half(divided)
   lonely = if flop is some(at) { loneliest(rows, divided[at].from) } else { none }
   Wave { start, rows, sections: divided, flop, loneliest: lonely }
+}
+
+fn first_below_half(divided: [Section]) -> Size? {
+  divided.find_where(section => section.tally.is_below_half())
 }
 
 // Returns the row whose value goes on the flag.

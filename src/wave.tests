@@ -6,8 +6,30 @@ fn flag(pattern: Str, count: sections.Count, start: Start = :low) -> Text? {
 }
 
 test "the flag has the first value of the first section below half" {
-  expect flag("YYYYYnYnnYYYnnn", 5) == "6"
+  expect flag("YYYYYnYnnYYYnnn", 5) == "5"
   expect flag("nnYYYY", 2) == "0"
+}
+
+test "a clean break is found exactly, wherever the even sections fell" {
+  standing = each(5..35)
+  expect flag("Y".repeat(standing) + "n".repeat(40 - standing), 4) == "{standing}"
+}
+
+test "moving the aisle doesn't change which section the wave dies in" (
+  people: List<(Small, Answer)>,
+  count: sections.Count,
+) {
+  rows = sorted_rows(people)
+  expect roll(rows, :low, count).flop == first_below_half(sections.divide(rows, count))
+}
+
+test "the order of the file can't move the flag" (
+  people: List<(Small, Answer)>,
+  start: Start,
+  count: sections.Count,
+) {
+  (one, other) = (sorted_rows(people), sorted_rows(people.reversed()))
+  expect roll(one, start, count).sections == roll(other, start, count).sections
 }
 
 test "exactly half keeps the wave alive" { expect flag("YnnYYn", 3) is none }
