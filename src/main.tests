@@ -95,3 +95,14 @@ test "the picture never replaces the file" with scenarios {
     expect read_file("in.csv") == customers
   })
 }
+
+test "a damaged file is drawn or refused, and never crashes" (position: u16, new_byte: u8?)
+    with scenarios {
+  var input = copy customers.bytes
+  at = Int(position) % input.size
+  if new_byte is some(byte) { input[at] = byte } else { input.truncate(at) }
+  with_tool(() => {
+    result = run_command("- --by spend --stand back", input: input)
+    expect result.exit_code == if result.stdout.is_empty() { 2 } else { 0 }
+  })
+}
