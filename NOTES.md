@@ -22,3 +22,21 @@
 5. The same share is the same height everywhere in the bowl.
 6. The person who is named really stands beyond the flop, and nobody there is lonelier.
 7. Nothing that's in my file can break the picture, and the picture never replaces my file.
+
+## Other rules
+- Exactly half keeps the wave alive. Once it's dead it stays a thread, even if the share recovers.
+- A section where nobody answered has no share. The wave crosses it in gray.
+- Sections are as even as ties allow. If there are no more values than sections, each value has its
+  own, however few rows have it. Equal values sit in the file's order, from the benches.
+- The loneliest has the most people sitting between them and the nearest other person standing, in
+  seating order. A tie goes to the most on both sides together, and then to the later seat.
+- A blank, `NA`, `N/A`, `#N/A`, `NaN`, `null`, `?` or `-` is missing, unless the test names it, as
+  `region = NA` does. A blank line isn't a row.
+- Any other cell that can't be read stops the run, and its line is given. The answer of a row with no
+  seating value isn't read. A file in which no row has both a value and an answer is refused.
+- Column names and words match in any case. Currency and percent signs are ignored, and numbers that
+  agree in their first 15 digits may tie.
+- Names come from a column called "name", or one that ends in "name", or the first column if it isn't
+  being measured. Otherwise a row is named by its line. A tag shows up to 40 letters.
+- Percentages are rounded down, so 49.9% never reads as 50%.
+- A group has one answer and one section, and is 2, 5, 10, 20… rows. The loneliest is never grouped.
