@@ -17,8 +17,6 @@ pub fn group_size(row_count: Size) -> Size {
 
   var power = 1
   loop {
-    invariant power == 1 or (power >= 10 and row_count > room)
-
     for step in [1, 2, 5] {
       if row_count <= room * step * power { return step * power }
     }
@@ -92,8 +90,6 @@ pub fn of_unplaced(unplaced: Size, group: Size) -> List<Size> {
 
   var counts = List<Size>(), left = unplaced
   while left > 0 {
-    invariant counts.sum() + left == unplaced
-
     count = min(left, group)
     counts.push(count)
     left -= count

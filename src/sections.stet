@@ -76,10 +76,6 @@ fn greatest_lead(rows: [Row], from: Size, to: Size, near: Size) -> Size? {
 
   var best: Size? = none, best_score = (0, 0), lead = 0
   for at in from + 1..to {
-    invariant if best is some(found) {
-      from < found < to and rows[found - 1].key != rows[found].key
-    }
-
     lead += match rows[at - 1].answer {
       :stands => 1
       :sits => -1

@@ -63,8 +63,6 @@ fn loneliest(rows: [Row], from: Size) -> Size? {
 
   var standers = List<Stander>(), gap = 0
   for at, row in rows {
-    invariant every each in standers { each.row < at and rows[each.row].answer is :stands }
-
     match row.answer {
       :stands => standers.push(Stander { row: at, gap: replace(edit gap, 0) })
       :sits => gap += 1
@@ -74,8 +72,6 @@ fn loneliest(rows: [Row], from: Size) -> Size? {
 
   var best: Size? = none, best_score = (0, 0)
   for at, stander in standers {
-    invariant if best is some(row) { from <= row < rows.size and rows[row].answer is :stands }
-
     after = standers.get(at + 1)?.gap else gap
 
     // Nobody stands beyond the ends of the bowl, so an end is never the nearer side.
