@@ -57,8 +57,8 @@ pub fn footer(rolled: Wave, unplaced: Size, group: Size) -> Footer {
 fn key(y: F64) -> Html {
   var parts = List<Html>()
   samples: List<(F64, Answer, Text)> = [
-    (230.0, :stands, "yes"),
-    (350.0, :sits, "no"),
+    (230.0, :stands, "passes"),
+    (350.0, :sits, "fails"),
     (500.0, :missing, "no answer"),
   ]
 
