@@ -12,7 +12,8 @@ pub const railing = 850
 pub fn height(tally: Tally) -> Int? {
   claim (result is none) == (tally.standing + tally.sitting == 0)
   claim if result is some(lift) {
-    lift * tally.answered() <= full * tally.standing < (lift + 1) * tally.answered()
+    lift * (tally.standing + tally.sitting) <= full * tally.standing
+      and full * tally.standing < (lift + 1) * (tally.standing + tally.sitting)
   }
 
   // Rounding never puts a living wave under the railing, or a dead one on it.
