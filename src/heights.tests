@@ -1,0 +1,123 @@
+// Measures the heights in the finished picture, against the posts that are drawn there.
+import math { tau }
+import ./bowl { Point, rim }
+import ./caption
+import ./crowd
+import ./gauge
+import ./helpers { Small, rows_of, sorted_rows }
+import ./picture
+import ./question { Answer }
+import ./ribbon
+import ./ruler { Element, is_at, passes_through, strokes }
+import ./sections
+import ./wave { Wave }
+
+const post_height = 170.0
+
+fn stadium_for(rolled: Wave) -> List<Element> {
+  ruler.stadium_of(picture.draw(rolled, 0, crowd.Request { by: "spend", stand: "back" }))
+}
+
+// Returns the point on the page that's this part of a post above the rim. It doesn't use
+// `gauge.above`, since that's among what's being tested.
+fn over_rim(angle: F64, share: F64) -> Point {
+  rim.at(angle).moved(0.0, F64(caption.header_room) - post_height * share)
+}
+
+fn expect_true_heights(rolled: Wave) {
+  stadium = stadium_for(rolled)
+  plan = bowl.plan(rolled.sections.map(section => section.to - section.from), rolled.start)
+  posts = strokes(stadium, "#5b468e", "7")
+  beads = stadium.filter(each => each.is_a("rect") and each.get("stroke") == ribbon.thread_color)
+  ribbons = strokes(stadium, ribbon.red, "54")
+  threads = strokes(stadium, ribbon.thread_color, "5")
+  expect posts.size == rolled.sections.size
+  expect beads.size == rolled.sections.count(section => section.tally.answered() > 0)
+  expect ribbons.size == 1 and threads.size == if rolled.flop is none { 0 } else { 1 }
+
+  for at, section in rolled.sections {
+    (foot, top) = (posts[at][0], posts[at][1])
+    expect is_at(foot, over_rim(plan.wedges[at].angle(0.5), 0.0))
+    expect is_at(top, foot.moved(0.0, -post_height))
+
+    (standing, answered) = (section.tally.standing, section.tally.standing + section.tally.sitting)
+    if answered == 0 { continue }
+    level = foot.toward(top, F64(standing) / F64(answered))
+    is_dead = rolled.flop is some(flop) and at >= flop
+    expect passes_through(if is_dead { threads[0] } else { ribbons[0] }, level)
+    expect beads.count(bead => is_at(bead.center(), level)) == 1
+
+    percent = if 0 < 100 * standing < answered { "<1%" } else { "{100 * standing / answered}%" }
+    expect ruler.words_at(stadium, level) == [percent]
+  }
+
+  // Between the posts too, each point is straight above the rim, at the same scale.
+  course = gauge.course(rolled, plan)
+  expect follows(ribbons[0], gauge.eased(course.ribbon))
+  expect threads.all(thread => follows(thread, gauge.eased(course.thread)))
+
+  end = ribbons[0][ribbons[0].size - 1]
+  if rolled.flop is some(flop) {
+    // The fallen clay is a row of lumps, which begins where the ribbon gives way to the thread.
+    expect is_at(end, over_rim(plan.wedges[flop].from, 0.5)) and is_at(end, threads[0][0])
+    expect stadium.any(
+      each => each.is_a("circle") and each.get("cx") != "" and is_at(each.center(), end)
+    )
+  } else {
+    expect is_at(end, ribbons[0][0])
+  }
+}
+
+fn follows(line: [Point], curve: [gauge.Knot]) -> Bool {
+  expected = curve.map(knot => over_rim(knot.angle, knot.lift / 1700.0))
+  line.size == expected.size and every at in 0..line.size { is_at(line[at], expected[at]) }
+}
+
+type People = List<(Small, Answer)> where it.any(person => person.1 is not :missing)
+
+test "the ribbon, the thread and the beads are drawn as high as each share" (
+  people: People,
+  start: wave.Start,
+  count: sections.Count,
+) {
+  expect_true_heights(wave.roll(sorted_rows(people), start, count))
+}
+
+test "the same share is the same height all the way around the bowl" {
+  pattern = each("YYYY", "YYnY", "YnYn", "nYnn", "nnnn")
+  expect_true_heights(wave.roll(rows_of(pattern.repeat(24)), each(wave.Start.all), 24))
+}
+
+test "the railing is half as high as the posts, all the way around" {
+  stadium = stadium_for(wave.roll(rows_of(each("YYYn", "Ynnn")), :low, 2))
+  bottoms = strokes(stadium, ribbon.railing_color, "9")
+  rails = strokes(stadium, ribbon.railing_color, "12")
+  expect bottoms.size == 1 and rails.size == 1
+  for degree in 0..360 {
+    angle = F64(degree) * tau / 360.0
+    expect passes_through(bottoms[0], over_rim(angle, 0.0))
+    expect passes_through(rails[0], over_rim(angle, 0.5))
+  }
+
+  bars = strokes(stadium, ribbon.railing_color, "5")
+  expect not bars.is_empty()
+  for bar in bars {
+    expect passes_through(bottoms[0], bar[0])
+    expect is_at(bar[1], bar[0].moved(0.0, -post_height / 2.0))
+  }
+}
+
+test "the tint reaches from the rim up to the measurement" {
+  stadium = stadium_for(wave.roll(rows_of("YYYYnYnnYnnn"), each(wave.Start.all), 4))
+  bottom = strokes(stadium, ribbon.railing_color, "9")[0]
+  measurement =
+    strokes(stadium, ribbon.red, "54")[0] + strokes(stadium, ribbon.thread_color, "5")[0]
+  var tops = List<Point>()
+  for strip in stadium.filter(each => each.get("fill") == "#ffc247") {
+    outline = strip.corners()
+    tops.extend(outline[..outline.size / 2])
+    expect outline[outline.size / 2..].all(foot => passes_through(bottom, foot))
+  }
+
+  expect tops == measurement
+}
