@@ -2,21 +2,15 @@
 import math { tau }
 import ./bowl { Point, rim }
 import ./caption
-import ./crowd
 import ./gauge
 import ./helpers { Small, rows_of, sorted_rows }
-import ./picture
 import ./question { Answer }
 import ./ribbon
-import ./ruler { Element, is_at, passes_through, strokes }
+import ./ruler { is_at, passes_through, stadium_for, strokes }
 import ./sections
 import ./wave { Wave }
 
 const post_height = 170.0
-
-fn stadium_for(rolled: Wave) -> List<Element> {
-  ruler.stadium_of(picture.draw(rolled, 0, crowd.Request { by: "spend", stand: "back" }))
-}
 
 // Returns the point on the page that's this part of a post above the rim. It doesn't use
 // `gauge.above`, since that's among what's being tested.

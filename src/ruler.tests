@@ -1,6 +1,9 @@
 // Reads a finished picture back, so that a test can measure what a viewer would see.
 import html
 import ./bowl { Point }
+import ./crowd
+import ./picture
+import ./wave { Wave }
 
 // Where an element's origin and its two unit steps land on the page.
 data Frame { origin: Point, right: Point, down: Point }
@@ -98,9 +101,10 @@ pub fn inside(elements: [Element], at: Size) -> [Element] {
   later[..later.find_where(each => each.depth <= elements[at].depth) else later.size]
 }
 
-// Returns the stadium without its title or its key. It's the group that has been moved down.
-pub fn stadium_of(svg: Str) -> List<Element> {
-  elements = elements_of(svg)
+// Draws the picture, and returns the stadium without its title or its key. It's the group that has
+// been moved down.
+pub fn stadium_for(rolled: Wave) -> List<Element> {
+  elements = elements_of(picture.draw(rolled, 0, crowd.Request { by: "spend", stand: "back" }))
   at = elements.find_where(each => each.depth == 1 and not each.get("transform").is_empty())
   copy inside(elements, at else panic("the picture has a stadium"))
 }
