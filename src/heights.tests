@@ -115,3 +115,41 @@ test "the tint reaches from the rim up to the measurement" {
 
   expect tops == measurement
 }
+
+test "the flag is planted where the ribbon falls, and can be read wherever that is" {
+  start = each(wave.Start.all)
+  dead = each(0..12)
+  rolled = wave.roll(rows_of("Y".repeat(dead) + "n" + "Y".repeat(11 - dead)), start, 12)
+  stadium = stadium_for(rolled)
+  fold = strokes(stadium, ribbon.thread_color, "5")[0][0]
+  splash = stadium.last_where(each => each.is_a("ellipse")) else panic("the clay splashes")
+  puddle = splash.at(0.0, 0.0)
+  foot = strokes(stadium, "#e2b877", "6")[0][0]
+  expect is_at(foot, fold) or ruler.distance(foot, puddle) < 45.0
+  expect puddle.y > fold.y + post_height / 2.0 and (puddle.x - fold.x).abs() < 120.0
+
+  texts = stadium.filter(each => each.is_a("text"))
+  value = texts[(texts.find_where(each => each.words == "died at") else panic("it dies")) + 1]
+  expect value.words == "{dead}" and value.number("font-size") == 54.0
+  expect 30.0 < value.center().x < F64(bowl.width) - 30.0
+}
+
+test "the measurement is gray over a section of coats, and only there" {
+  (pattern, ribbon_posts, thread_posts): (Str, List<Int>, List<Int>) =
+    each(("??Y?YY??n???", [0, 3], [5]), ("??Y?YY??Yn??", [0, 3, 5], []), ("Y?Y?Y?n?n?n?", [], []))
+
+  stadium = stadium_for(wave.roll(rows_of(pattern), :low, 6))
+  posts = strokes(stadium, "#5b468e", "7")
+  for (width, expected) in [("54", ribbon_posts), ("7", thread_posts)] {
+    patches = strokes(stadium, "#c9c4cc", width)
+    for at, post in posts {
+      is_gray = patches.any(patch => patch.any(point => is_over(point, post)))
+      expect is_gray == expected.has(at)
+    }
+  }
+}
+
+// A line's points are up to 8 units apart, so one of them is this near a post that it crosses.
+fn is_over(point: Point, post: [Point]) -> Bool {
+  (point.x - post[0].x).abs() < 5.0 and post[1].y - 5.0 < point.y < post[0].y + 5.0
+}

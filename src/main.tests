@@ -1,5 +1,6 @@
 // These tests run the real main on a simulated machine.
 import server/scenarios { CommandResult, read_file, run_command }
+import ./ruler
 
 const customers = """
   name,spend,back
@@ -53,6 +54,28 @@ test "the example needs no file" with scenarios {
     result = run_command("--example")
     expect result.stderr.starts_with("The wave dies at £58.")
     expect result.stderr.contains("Lady Winifred Plumb")
+  })
+}
+
+test "the picture has every row of the file, by the options that were given" with scenarios {
+  with_tool(() => {
+    file = "name;nick;spend;back\nAnn;A;10,5;no\nBo;B;9,25;yes\nCy;C;;yes\nDi;D;1.000;\n"
+    options = "--by spend --stand back --name nick --decimal-comma --sections 3"
+    svg = run_command("- {options}", input: file).stdout
+    titles = ruler.elements_of(svg).filter(each => each.is_a("title")).map(title => title.words)
+    expect titles[0] == "The wave dies at 10,5"
+    expect titles[1..4].sorted() == ["A, 10,5: seated", "B, 9,25: standing", "D, 1.000: no answer"]
+    expect titles[4..] == ["passes", "fails", "no answer", "1 row with no place"]
+  })
+}
+
+test "the usual number of sections goes by how many answered" with scenarios {
+  with_tool(() => {
+    // The 36 answers make 4 sections, where the 100 rows would make 7.
+    var file = "spend,back\n"
+    for spend in 0..100 { file.add("{spend},{if spend < 36 { "no" } else { "" }}\n") }
+    expect run_command("- --by spend --stand back", input: file).stderr
+      .contains("In the section for 0 to 24, 0 of 25 stand")
   })
 }
 

@@ -1,5 +1,6 @@
 import ./helpers { Small, row, rows_of, sorted_rows }
 import ./question { Answer }
+import ./ruler
 import ./sections
 
 const request = crowd.Request { by: "spend", stand: "back" }
@@ -74,4 +75,34 @@ test "the caption says what was asked, and accounts for every row" {
   expect svg.contains(">6 rows: 2 standing, 1 seated, 1 with no answer, 2 with no value")
   expect svg.count(" with no place</title>") == 2
   expect not svg.contains("Each figure is up to")
+}
+
+test "grouping is stated as soon as it begins, counting the coats outside" {
+  (seated, unplaced, group) =
+    each((1000, 0, 1), (1001, 0, 2), (990, 10, 1), (990, 11, 2), (3, 2000, 5))
+  rolled = wave.roll(List.filled_by(seated, at => row(u8(at / 4), :stands)), :low, 12)
+  svg = draw(rolled, unplaced, request)
+  expect rows_drawn(svg, ": standing") == seated and rows_drawn(svg, " with no place") == unplaced
+
+  note = if group == 1 { "Each figure is one row." } else { "Each figure is up to {group} rows" }
+  expect svg.contains(">{note}")
+  expect story.summary(rolled, unplaced).any(line => line.starts_with(note)) == (group > 1)
+  expect ([2, 5, 10].last_where(size => svg.contains("<title>{size} rows")) else 1) == group
+}
+
+test "nothing in the file changes the shape of the markup" (extra: Text) {
+  text = each("</svg>", "<!--", "]]>", "'/><g a='", "\"", "&lt;", "\u{0}\u{1b}\u{ffff}") + extra
+  svg = drawn_with(text)
+  expect svg.chars.all(c => c is '\t' | '\n' | '\r' | ' '..='\u{fffd}' or c > '\u{ffff}')
+  expect outline(svg) == outline(drawn_with("plain"))
+}
+
+// Puts the text in each place that the file or the command line can reach.
+fn drawn_with(text: Str) -> Text {
+  rows = rows_of("YYYnYn").map(each => crowd.Row { ..each, written: text, name: text })
+  draw(wave.roll(rows, :low, 2), 1, crowd.Request { by: text, stand: text })
+}
+
+fn outline(svg: Str) -> List<(Size, Text)> {
+  ruler.elements_of(svg).map(element => (element.depth, element.signature()))
 }

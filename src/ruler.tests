@@ -47,6 +47,9 @@ pub type Element { tag: html.Tag, frame: Frame, pub depth: Size, pub words: Text
 
 pub fn Element.is_a(self, name: Str) -> Bool { @tag.name == name }
 
+// Returns the tag's name and the names of its attributes.
+pub fn Element.signature(self) -> Text { "{@tag.name} {@tag.attributes.map(each => each.0)}" }
+
 pub fn Element.get(self, attribute: Str) -> Str { @tag.get(attribute) else "" }
 
 // Returns where a point in the element's own units lands on the page.
