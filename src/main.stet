@@ -11,6 +11,10 @@ import ./wave
 
 const example_crowd: [u8] = embed "../examples/match.csv"
 
+// The only file that's ever written is one that has been found not to be the input.
+claim before io.save_or_print(out, _) { would_replace_input(out, _, _) returned false }
+claim never uses files except [files.read, io.save_or_print]
+
 // Seats the rows of a CSV file in a plasticine stadium, and shows where a wave dies.
 data Options {
   file: cli.FileOrDash?,      // a CSV file with a header row, or - for standard input
@@ -67,13 +71,24 @@ fn explain(problem: crowd.Problem) -> Text {
   }
 }
 
-fn read_crowd(file: cli.FileOrDash?, request: crowd.Request) -> crowd.Crowd {
-  bytes = if file is some(named) {
-    io.reader_or_stdin(named.path()).read_all() catch e { fail Refusal { message: "{e}" } }
-  } else {
-    copy example_crowd
+fn read_input(file: cli.FileOrDash?) -> List<u8> {
+  named = file else return copy example_crowd
+  io.reader_or_stdin(named.path()).read_all() catch e { fail Refusal { message: "{e}" } }
+}
+
+// A pipe doesn't say which file it comes from, so that file is known by what it holds.
+fn would_replace_input(out: Path?, input: Path?, bytes: [u8]) -> Bool {
+  target = out else return false
+  if input is some(source) {
+    is_same = io.is_same_file(source, target) catch e { fail Refusal { message: "{e}" } }
+    if is_same { return true }
   }
 
+  found = io.stat(target) else return false
+  found.kind is :file and found.size == bytes.size and io.read(target) == bytes
+}
+
+fn read_crowd(bytes: [u8], request: crowd.Request) -> crowd.Crowd {
   text = bytes.utf8() else fail Refusal { message: "the file isn't UTF-8: save it as CSV UTF-8" }
   crowd.read(text, request) catch e {
     fail Refusal {
@@ -87,16 +102,20 @@ fn read_crowd(file: cli.FileOrDash?, request: crowd.Request) -> crowd.Crowd {
 
 fn run(options: Options) {
   request = request_of(options)
-  if options.file?.path() is some(input) and options.out is some(out) {
-    is_input = io.is_same_file(input, out.path()) catch e { fail Refusal { message: "{e}" } }
-    if is_input { fail Refusal { message: "--out would replace the CSV file" } }
+  out = options.out?.path()
+  crowd.Crowd { rows, unplaced } = {
+    bytes = read_input(options.file)
+    if would_replace_input(out, options.file?.path(), bytes) {
+      fail Refusal { message: "--out would replace the CSV file" }
+    }
+
+    read_crowd(bytes, request)
   }
 
-  crowd.Crowd { rows, unplaced } = read_crowd(options.file, request)
   count = options.sections else sections.usual_count(rows.count(row => row.answer is not :missing))
   rolled = wave.roll(rows, options.from, count)
   svg = picture.draw(rolled, unplaced, request)
-  io.save_or_print(options.out?.path(), add => add(svg))
+  io.save_or_print(out, add => add(svg))
   for line in story.summary(rolled, unplaced) { io.print_error(line) }
 }
 

@@ -119,6 +119,18 @@ test "the picture never replaces the file" with scenarios {
   })
 }
 
+test "nor does it replace a file that came by standard input" with scenarios {
+  with_tool(() => {
+    arguments = "- --by spend --stand back -o in.csv"
+    expect_refusal(arguments, "--out would replace the CSV file", customers)
+    expect read_file("in.csv") == customers
+
+    // Any other file is replaced as usual, even one of the same size.
+    expect run_command(arguments, input: customers.replace("Ann", "Amy")).exit_code == 0
+    expect read_file("in.csv")?.starts_with("<svg") == true
+  })
+}
+
 test "a damaged file is drawn or refused, and never crashes" (position: u16, new_byte: u8?)
     with scenarios {
   var input = copy customers.bytes

@@ -26,3 +26,30 @@ expect_text err 'no such file or folder'
 
 expect_exit 0 "$PROGRAM" --help
 expect_text out usage
+
+# The picture never replaces the file, by whatever name or stream that arrives.
+printf 'spend,back\n1,yes\n2,no\n' > in.csv
+cp in.csv original
+ln -s in.csv soft
+ln in.csv hard
+for command in \
+  '"$@" in.csv -o soft' \
+  '"$@" soft -o in.csv' \
+  '"$@" in.csv -o hard' \
+  '"$@" - -o in.csv < in.csv' \
+  'cat in.csv | "$@" - -o in.csv' \
+  'cat in.csv | "$@" /dev/stdin -o in.csv'
+do
+  expect_exit 2 sh -c "$command" sh "$PROGRAM" --by spend --stand back
+  expect_text err 'would replace the CSV file'
+  cmp in.csv original
+done
+
+# Looking at the output first mustn't drain a pipe, or wait for one.
+expect_exit 0 sh -c '"$1" - --by spend --stand back -o /dev/stdout < in.csv | cat' sh "$PROGRAM"
+expect_text out '</svg>'
+mkfifo pipe
+timeout 60 cat pipe > piped &
+expect_exit 0 timeout 60 "$PROGRAM" --example -o pipe
+wait
+expect_text piped '</svg>'
