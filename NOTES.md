@@ -11,6 +11,9 @@
   as sharp as it can. No aisle is added, so a dip that leaves its section at half doesn't count.
 - **Is a row with no seating value a "missing answer"?** It has no place in the order, so it's a
   coat on a seat outside the stadium, and is counted apart.
+- **Can a word be compared with a number?** Under `=` and `!=` it simply differs, so that `block = 3`
+  works in a column that also has `3b`. But then `#DIV/0!` differs too, and isn't refused as it is
+  under `<`. A number with the other decimal mark is always refused.
 
 ## Rules that must always hold
 1. Every row is counted once: standing, seated or as a coat, however large the file is.

@@ -74,7 +74,9 @@ fn compare(text: Str, operator: Operator, target: Target, mark: cell.DecimalMark
       return if found.key < wanted.key { operator.if_below } else { operator.if_above }
     }
 
-    if operator.needs_order() { fail Unreadable { expected: wanted.kind.noun } }
+    // A code such as 3b just differs from 3, but 3,0 may be 3 with the wrong decimal mark.
+    is_doubtful = cell.DecimalMark.all.any(other => cell.value(text, other)?.kind == wanted.kind)
+    if operator.needs_order() or is_doubtful { fail Unreadable { expected: wanted.kind.noun } }
   }
 
   if cell.folded(text) == target.folded { operator.if_equal } else { not operator.if_equal }

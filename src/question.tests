@@ -45,6 +45,14 @@ test "only values of one kind have an order" {
   expect ask("score < 5", "low") fails Unreadable { expected: "a number" }
 }
 
+test "a number with the wrong decimal mark isn't taken for a different answer" {
+  symbol = each("=", "!=", "<")
+  expect ask("score {symbol} 1", "1,0") fails Unreadable { expected: "a number" }
+  expect parse("score {symbol} 1,5", columns, :comma).ask("1.5") fails Unreadable {
+    expected: "a number",
+  }
+}
+
 test "a column's name may hold a symbol" {
   expect parse("age>18", columns, :point).column == 2
   expect ask("age>18 = no", "no") == :stands
