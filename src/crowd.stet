@@ -23,22 +23,57 @@ pub type Problem =
 
 data Columns { by: Size, question: question.Question, name: Size? }
 
+// No row has a lower value than one before it.
+pub spec fn is_rising(rows: [Row]) -> Bool {
+  every later in 0..rows.size {
+    every earlier in 0..later { rows[earlier].key <= rows[later].key }
+  }
+}
+
 pub fn read(text: Str, request: Request) -> Crowd {
+  claim if succeeds { is_rising(result.rows) }
+
+  // Seating the rows doesn't lose, repeat or change any.
+  claim if succeeds {
+    last read_rows returned listed
+      and is_permutation(result.rows, listed.rows)
+      and result.unplaced == listed.unplaced
+  }
+
   separator = csv.guess_separator(text)
   strict = csv.repair(text, separator, csv.Leniency { allow_lone_cr: true })
   if strict.is_blank() { fail Problem.no_rows }
   var reader = csv.named_reader(strict, separator)
   columns = find_columns(reader.names, request)
+  var crowd = read_rows(edit reader, columns, request.mark)
+  if crowd.rows.is_empty() and crowd.unplaced == 0 { fail Problem.no_rows }
+  if crowd.rows.all(row => row.answer is :missing) { fail Problem.no_answers }
+  crowd.rows.sort_by(row => row.key)
+  crowd
+}
+
+// Returns the rows in the file's order.
+fn read_rows(edit reader: csv.Reader, columns: Columns, mark: cell.DecimalMark) -> Crowd {
+  // Each record becomes a row or is unplaced. The reader's last call finds the end of the file.
+  claim if succeeds {
+    result.rows.size + result.unplaced == csv.Reader.next.calls.size - 1
+      and last csv.Reader.next returned false
+  }
+
+  // An answer that can't be read is never passed over.
+  claim if succeeds { question.Question.ask never failed }
 
   var rows = List<Row>(), unplaced = 0, kind: cell.Kind? = none
   while reader.next() {
+    invariant rows.size + unplaced == csv.Reader.next.calls.size
+
     written = unicode.trim(reader.row[columns.by])
     if cell.is_missing(written) {
       unplaced += 1
       continue
     }
 
-    value = cell.value(written, request.mark)
+    value = cell.value(written, mark)
       else fail bad_cell(reader, columns.by, kind?.noun else "a number or a date like 2026-12-31")
     if kind is some(first) and first != value.kind { fail bad_cell(reader, columns.by, first.noun) }
     kind = value.kind
@@ -49,9 +84,6 @@ pub fn read(text: Str, request: Request) -> Crowd {
     rows.push(Row { key: value.key, written, name: name_of(reader, columns.name), answer })
   }
 
-  if rows.is_empty() and unplaced == 0 { fail Problem.no_rows }
-  if rows.all(row => row.answer is :missing) { fail Problem.no_answers }
-  rows.sort_by(row => row.key)
   Crowd { rows, unplaced }
 }
 

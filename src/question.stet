@@ -56,6 +56,20 @@ fn read_target(text: Str, operator: Operator, mark: cell.DecimalMark) -> Target 
 }
 
 pub fn Question.ask(self, text: Str) -> Answer {
+  // A cell is a missing answer just when it says so, unless the question is about that very mark.
+  claim (succeeds and result is :missing)
+    == (cell.is_missing(text)
+      and not (@check is :compare(_, target) and target.folded == cell.folded(text)))
+
+  // In a yes/no column, only a yes stands and only a no sits.
+  claim if @check is :is_yes and not cell.is_missing(text) {
+    match cell.yes_or_no(text) {
+      some(true) => succeeds and result is :stands
+      some(false) => succeeds and result is :sits
+      none => fails
+    }
+  }
+
   // In `region = NA`, the person asking has said that NA is a real answer.
   is_named = @check is :compare(_, target) and target.folded == cell.folded(text)
   if cell.is_missing(text) and not is_named { return :missing }

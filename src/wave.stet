@@ -16,8 +16,20 @@ pub data Wave {
 }
 
 pub fn roll(take seated: List<Row>, start: Start, section_count: sections.Count) -> Wave {
+  proved require crowd.is_rising(seated)
+  claim result.start == start
   claim result.rows == if start is :low { old seated } else { (old seated).reversed() }
   claim sections.is_division_of(result.sections, result.rows)
+
+  // Every value in a section comes strictly before every value beyond it, so equal values are never
+  // in different sections.
+  claim every section in result.sections {
+    every inside in section.from..section.to {
+      every beyond in section.to..result.rows.size {
+        comes_before(result.rows[inside], result.rows[beyond], start)
+      }
+    }
+  }
 
   // The wave gets past every section where at least half stand, and no other.
   claim every section in result.sections[..result.flop else result.sections.size] {
@@ -44,6 +56,10 @@ pub fn roll(take seated: List<Row>, start: Start, section_count: sections.Count)
   flop = first_below_half(divided)
   lonely = if flop is some(at) { loneliest(rows, divided[at].from) } else { none }
   Wave { start, rows, sections: divided, flop, loneliest: lonely }
+}
+
+spec fn comes_before(one: Row, other: Row, start: Start) -> Bool {
+  if start is :low { one.key < other.key } else { one.key > other.key }
 }
 
 fn first_below_half(divided: [Section]) -> Size? {
