@@ -41,16 +41,45 @@ pub fn usual_count(answers: Size) -> Count { (answers.isqrt() * 3 / 4).clamp(2, 
 // Makes at most `wanted` sections, as even as ties allow. The rows may rise or fall.
 pub fn divide(rows: [Row], wanted: Count) -> List<Section> {
   claim is_division_of(result, rows)
+  claim result.size <= wanted
+  claim if value_count(rows) <= wanted {
+    every section in result { has_one_value(rows, section.from, section.to) }
+  } else {
+    every at, section in result { is_even(section, rows, wanted - at) }
+  }
+
+  claim if wanted > 1 and value_count(rows) > 1 { result.size > 1 }
 
   has_few_values = rows.chunks_by(row => row.key).size <= wanted
   var sections = List<Section>(), from = 0
   while from < rows.size {
+    invariant from <= rows.size
+      and is_division_of(sections, rows[..from])
+      and from == end_of(sections)
+    invariant from == 0 or is_aisle(rows, from)
+    invariant if has_few_values {
+      sections.size + value_count(rows[from..]) <= wanted
+    } else {
+      sections.size <= wanted and (sections.size < wanted or from == rows.size)
+    }
+
+    invariant if has_few_values {
+      every section in sections { has_one_value(rows, section.from, section.to) }
+    }
+
+    invariant if not has_few_values {
+      every at, section in sections { is_even(section, rows, wanted - at) }
+    }
+
     size = if has_few_values { 1 } else { (rows.size - from).ceil_div(wanted - sections.size) }
     to = nearest_break(rows, from, from + size)
+    prove if has_few_values { has_one_value(rows, from, to) }
+    proof if has_few_values { one_value_fewer(rows, from, to) }
     sections.push(Section { from, to, tally: tally(rows[from..to]) })
     from = to
   }
 
+  proof if sections.size == 1 and wanted > 1 { whole_crowd_section(rows, sections[0], wanted) }
   sections
 }
 
@@ -60,6 +89,14 @@ pub fn move_aisle(take sections: List<Section>, rows: [Row], flop: Size) -> List
   proved require is_division_of(sections, rows)
   require 0 < flop < sections.size and sections[flop].tally.is_below_half()
   claim is_division_of(result, rows)
+  claim differs_only_at(result, old sections, flop)
+  claim has_greatest_lead(rows, result[flop - 1].from, result[flop].from, result[flop].to)
+
+  // Moving the aisle neither revives the wave nor kills it sooner.
+  claim result[flop].tally.is_below_half()
+  claim if not (old sections)[flop - 1].tally.is_below_half() {
+    not result[flop - 1].tally.is_below_half()
+  }
 
   (from, to) = (sections[flop - 1].from, sections[flop].to)
   aisle =
@@ -73,9 +110,18 @@ pub fn move_aisle(take sections: List<Section>, rows: [Row], flop: Size) -> List
 fn greatest_lead(rows: [Row], from: Size, to: Size, near: Size) -> Size? {
   require from < to <= rows.size
   claim if result is some(at) { from < at < to and rows[at - 1].key != rows[at].key }
+  claim if result is some(at) { has_greatest_lead(rows, from, at, to) }
 
   var best: Size? = none, best_score = (0, 0), lead = 0
   for at in from + 1..to {
+    invariant lead == lead_in(rows[from..at - 1])
+    invariant match best {
+      some(place) => from < place < at
+        and best_score.0 == lead_in(rows[from..place])
+        and has_greatest_lead(rows, from, place, at)
+      none => every other in from + 1..at { not is_aisle(rows, other) }
+    }
+
     lead += match rows[at - 1].answer {
       :stands => 1
       :sits => -1
@@ -104,6 +150,75 @@ pub spec fn is_division_of(sections: [Section], rows: [Row]) -> Bool {
     }
 }
 
+// A section may end here without parting equal values.
+pub spec fn is_aisle(rows: [Row], at: Int) -> Bool {
+  0 < at <= rows.size and (at == rows.size or rows[at - 1].key != rows[at].key)
+}
+
+// In rows that are in order, this is the number of different values.
+pub spec fn value_count(rows: [Row]) -> Int { rows.chunks_by(row => row.key).size }
+
+pub spec fn has_one_value(rows: [Row], from: Int, to: Int) -> Bool {
+  0 <= from < to <= rows.size and every at in from..to { rows[at].key == rows[from].key }
+}
+
+// No other aisle would bring the section nearer to an equal share of the rows that are left, when
+// those are shared among `left` sections.
+pub spec fn is_even(section: Section, rows: [Row], left: Int) -> Bool {
+  if left < 1 { return false }
+  ideal = section.from + (rows.size - section.from + left - 1) / left
+  every other in section.from + 1..=rows.size {
+    if is_aisle(rows, other) { (section.to - ideal).abs() <= (other - ideal).abs() }
+  }
+}
+
+// The two divisions are the same, apart from the aisle before section `moved`.
+pub spec fn differs_only_at(one: [Section], other: [Section], moved: Int) -> Bool {
+  one.size == other.size and every at in 0..one.size {
+    (at == moved or one[at].from == other[at].from)
+      and (at == moved - 1 or one[at].to == other[at].to)
+  }
+}
+
+// No other aisle between `from` and `to` leaves those standing further ahead of those sitting.
+pub spec fn has_greatest_lead(rows: [Row], from: Int, aisle: Int, to: Int) -> Bool {
+  0 <= from < aisle < to <= rows.size and every other in from + 1..to {
+    if is_aisle(rows, other) { lead_in(rows[from..other]) <= lead_in(rows[from..aisle]) }
+  }
+}
+
+spec fn lead_in(rows: [Row]) -> Int {
+  rows.count(row => row.answer is :stands) - rows.count(row => row.answer is :sits)
+}
+
+proof fn one_value_fewer(rows: [Row], from: Int, to: Int) {
+  require has_one_value(rows, from, to), is_aisle(rows, to)
+  claim value_count(rows[from..]) == 1 + value_count(rows[to..])
+}
+
+proof fn whole_crowd_section(rows: [Row], section: Section, wanted: Int) {
+  require section.from == 0, section.to == rows.size, wanted > 1
+  claim if has_one_value(rows, 0, rows.size) { value_count(rows) == 1 }
+  claim if is_even(section, rows, wanted) { value_count(rows) <= 2 }
+
+  if has_one_value(rows, 0, rows.size) {
+    one_value_fewer(rows, 0, rows.size)
+  } else if is_even(section, rows, wanted) {
+    prove 2 * ((rows.size + wanted - 1) / wanted) <= rows.size + 1
+    prove every at in 2..rows.size { not is_aisle(rows, at) }
+    no_aisle_means_one_value(rows, 1, rows.size)
+    one_value_fewer(rows, 0, 1)
+    one_value_fewer(rows, 1, rows.size)
+  }
+}
+
+proof fn no_aisle_means_one_value(rows: [Row], from: Int, to: Int) {
+  require 0 <= from < to <= rows.size, every at in from + 1..to { not is_aisle(rows, at) }
+  claim has_one_value(rows, from, to)
+
+  if from + 1 < to { no_aisle_means_one_value(rows, from, to - 1) }
+}
+
 spec fn end_of(sections: [Section]) -> Int {
   if sections.size == 0 { 0 } else { sections[sections.size - 1].to }
 }
@@ -113,6 +228,9 @@ fn nearest_break(rows: [Row], from: Size, ideal: Size) -> Size {
   require from < ideal <= rows.size
   claim from < result <= rows.size
   claim result == rows.size or rows[result - 1].key != rows[result].key
+  claim every other in from + 1..=rows.size {
+    if is_aisle(rows, other) { (result - ideal).abs() <= (other - ideal).abs() }
+  }
 
   var before = ideal, after = ideal
   while before > from and not is_break(rows, before) { before -= 1 }

@@ -31,6 +31,32 @@ pub fn roll(take seated: List<Row>, start: Start, section_count: sections.Count)
     }
   }
 
+  // There are no more sections than were asked for, and the crowd is never lumped into one.
+  claim result.sections.size <= section_count
+  claim if section_count > 1 and sections.value_count(result.rows) > 1 { result.sections.size > 1 }
+  claim if sections.value_count(result.rows) <= section_count {
+    every section in result.sections {
+      sections.has_one_value(result.rows, section.from, section.to)
+    }
+  }
+
+  // The sections are the even ones, and the wave dies where it would in those. Only the aisle
+  // before the flop has moved, to where those standing have their greatest lead.
+  claim sections.differs_only_at(
+    result.sections,
+    sections.divide(result.rows, section_count),
+    result.flop else 0,
+  )
+  claim result.flop == first_below_half(sections.divide(result.rows, section_count))
+  claim if result.flop is some(at) and at > 0 {
+    sections.has_greatest_lead(
+      result.rows,
+      result.sections[at - 1].from,
+      result.sections[at].from,
+      result.sections[at].to,
+    )
+  }
+
   // The wave gets past every section where at least half stand, and no other.
   claim every section in result.sections[..result.flop else result.sections.size] {
     2 * section.tally.standing >= section.tally.standing + section.tally.sitting
