@@ -73,6 +73,15 @@ pub fn roll(take seated: List<Row>, start: Start, section_count: sections.Count)
       and result.rows[row].answer is :stands
   }
 
+  // If anyone stands beyond the flop, someone is named who is at least as lonely.
+  claim if result.flop is some(at) {
+    every other in result.sections[at].from..result.rows.size {
+      if result.rows[other].answer is :stands {
+        result.loneliest is some(row) and is_as_lonely(result.rows, row, other)
+      }
+    }
+  }
+
   rows = if start is :low { seated } else { seated.reversed() }
   var divided = sections.divide(rows, section_count)
   if first_below_half(divided) is some(at) and at > 0 {
@@ -88,6 +97,24 @@ spec fn comes_before(one: Row, other: Row, start: Start) -> Bool {
   if start is :low { one.key < other.key } else { one.key > other.key }
 }
 
+// However many people sit between `other` and everyone else who stands, at least as many do for
+// `person`.
+spec fn is_as_lonely(rows: [Row], person: Int, other: Int) -> Bool {
+  every sitting in 0..=rows.size {
+    if is_cut_off(rows, other, sitting) { is_cut_off(rows, person, sitting) }
+  }
+}
+
+spec fn is_cut_off(rows: [Row], person: Int, sitting: Int) -> Bool {
+  0 <= person < rows.size and every other in 0..rows.size {
+    if other != person and rows[other].answer is :stands {
+      sitting_in(rows[min(person, other)..max(person, other)]) >= sitting
+    }
+  }
+}
+
+spec fn sitting_in(rows: [Row]) -> Int { rows.count(row => row.answer is :sits) }
+
 fn first_below_half(divided: [Section]) -> Size? {
   divided.find_where(section => section.tally.is_below_half())
 }
@@ -102,9 +129,15 @@ data Stander { row: Size, gap: Int }
 // tie goes to whoever has more sitting on both sides together, and then to the later seat.
 fn loneliest(rows: [Row], from: Size) -> Size? {
   claim if result is some(row) { from <= row < rows.size and rows[row].answer is :stands }
+  claim every other in from..rows.size {
+    if rows[other].answer is :stands { result is some(row) and is_as_lonely(rows, row, other) }
+  }
 
   var standers = List<Stander>(), gap = 0
   for at, row in rows {
+    invariant lists_standers(standers, rows, at)
+    invariant gap == sitting_in(rows[last_row(standers)..at])
+
     match row.answer {
       :stands => standers.push(Stander { row: at, gap: replace(edit gap, 0) })
       :sits => gap += 1
@@ -114,6 +147,22 @@ fn loneliest(rows: [Row], from: Size) -> Size? {
 
   var best: Size? = none, best_score = (0, 0)
   for at, stander in standers {
+    invariant if best is none { best_score == (0, 0) }
+    invariant if best is some(row) { standers.size == 1 or is_cut_off(rows, row, best_score.0) }
+    invariant every other in 0..rows.size {
+      if other >= from
+          and rows[other].answer is :stands
+          and at > 0
+          and other <= standers[at - 1].row {
+        best is some(row)
+          and if standers.size == 1 {
+            other == row
+          } else {
+            not is_cut_off(rows, other, best_score.0 + 1)
+          }
+      }
+    }
+
     after = standers.get(at + 1)?.gap else gap
 
     // Nobody stands beyond the ends of the bowl, so an end is never the nearer side.
@@ -125,6 +174,7 @@ fn loneliest(rows: [Row], from: Size) -> Size? {
       min(stander.gap, after)
     }
 
+    proof if standers.size > 1 { nearest_is_a_neighbor(standers, rows, at, nearest) }
     score = (nearest, stander.gap + after)
     if stander.row >= from and score >= best_score {
       best = stander.row
@@ -133,4 +183,48 @@ fn loneliest(rows: [Row], from: Size) -> Size? {
   }
 
   best
+}
+
+spec fn last_row(standers: [Stander]) -> Int {
+  if standers.size == 0 { 0 } else { standers[standers.size - 1].row }
+}
+
+// The list has everyone who stands before `end`, in order, each with the right gap.
+spec fn lists_standers(standers: [Stander], rows: [Row], end: Int) -> Bool {
+  0 <= end <= rows.size
+    and every at in 0..standers.size {
+      standers[at].row < end
+        and rows[standers[at].row].answer is :stands
+        and standers[at].gap >= 0
+        and if at > 0 {
+          standers[at - 1].row < standers[at].row
+            and standers[at].gap == sitting_in(rows[standers[at - 1].row..standers[at].row])
+        }
+        and every skipped in (if at == 0 {
+          0
+        } else {
+          standers[at - 1].row + 1
+        })..standers[at].row {
+          rows[skipped].answer is not :stands
+        }
+    }
+    and every later in (if standers.size == 0 { 0 } else { last_row(standers) + 1 })..end {
+      rows[later].answer is not :stands
+    }
+}
+
+// Whoever is nearest is next in the list, on one side or the other.
+proof fn nearest_is_a_neighbor(standers: [Stander], rows: [Row], at: Int, nearest: Int) {
+  require lists_standers(standers, rows, rows.size), 0 <= at < standers.size, standers.size > 1
+  require nearest
+    == if at == 0 {
+      standers[1].gap
+    } else if at == standers.size - 1 {
+      standers[at].gap
+    } else {
+      min(standers[at].gap, standers[at + 1].gap)
+    }
+
+  claim is_cut_off(rows, standers[at].row, nearest)
+  claim not is_cut_off(rows, standers[at].row, nearest + 1)
 }

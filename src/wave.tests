@@ -74,3 +74,21 @@ test "nobody beyond the flop is lonelier" (
     expect plain_loneliness(wave.rows, at) <= plain_loneliness(wave.rows, named)
   }
 }
+
+// Counts those who sit on both sides of a person, as far as the next who stands or the bowl's end.
+fn plain_company(rows: [Row], person: Int) -> Int {
+  from = rows[..person].find_last_where(each => each.answer is :stands) else 0
+  later = rows[person + 1..].find_where(each => each.answer is :stands)
+  rows[from..later.map(at => person + 1 + at) else rows.size].count(each => each.answer is :sits)
+}
+
+test "in every crowd of eight, a tie goes to the most on both sides, and then to the later seat" {
+  for number in 0..3.pow(8) {
+    rows = rows_of(number.to_radix(3, 8).replace("0", "Y").replace("1", "n"))
+    for from in [0, 3] {
+      standing = List.filled_by(8 - from, at => from + at).filter(at => rows[at].answer is :stands)
+      expected = standing.max_by(at => (plain_loneliness(rows, at), plain_company(rows, at), at))
+      expect (loneliest(rows, from) else -1) == (expected else -1)
+    }
+  }
+}
