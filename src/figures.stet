@@ -32,6 +32,16 @@ pub fn of_section(rolled: Wave, section: sections.Section, group: Size) -> List<
     rows_shown(result, answer) == rows_with(rolled.rows[section.from..section.to], answer)
   }
 
+  // No figure is more than the group that the picture states, and they're in the rows' order.
+  claim are_drawn_from(result, rolled.rows, section.from, section.to, group)
+  claim is_in_seating_order(result)
+
+  // The loneliest has a figure, and shares it with nobody.
+  claim if rolled.loneliest is some(lonely) and section.from <= lonely < section.to {
+    result.any(figure => figure.first_row == lonely)
+      and every figure in result { figure.first_row != lonely or figure.count == 1 }
+  }
+
   if rolled.loneliest is some(lonely) and section.from <= lonely < section.to {
     return grouped(rolled.rows, section.from, lonely, group)
       + grouped(rolled.rows, lonely, lonely + 1, group)
@@ -47,12 +57,29 @@ spec fn rows_shown(figures: [Figure], answer: Answer) -> Int {
 
 spec fn rows_with(rows: [Row], answer: Answer) -> Int { rows.count(row => row.answer == answer) }
 
+// Each figure is one of these rows, with the same answer, and stands for at most `group` of them.
+spec fn are_drawn_from(figures: [Figure], rows: [Row], from: Int, to: Int, group: Int) -> Bool {
+  every figure in figures {
+    from <= figure.first_row
+      and figure.first_row + figure.count <= to <= rows.size
+      and 1 <= figure.count <= group
+      and rows[figure.first_row].answer == figure.answer
+  }
+}
+
+spec fn is_in_seating_order(figures: [Figure]) -> Bool {
+  every at in 1..figures.size { figures[at - 1].first_row <= figures[at].first_row }
+}
+
 // Each figure sits where the first row of its group would.
 fn grouped(rows: [Row], from: Size, to: Size, group: Size) -> List<Figure> {
   require group >= 1 and from <= to <= rows.size
   claim every answer: Answer {
     rows_shown(result, answer) == rows_with(rows[from..to], answer)
   }
+
+  claim are_drawn_from(result, rows, from, to, group) and is_in_seating_order(result)
+  claim if to == from + 1 { result.size > 0 }
 
   figures = groups_of(:stands, rows, from, to, group)
     + groups_of(:sits, rows, from, to, group)
@@ -64,11 +91,14 @@ fn groups_of(answer: Answer, rows: [Row], from: Size, to: Size, group: Size) -> 
   require group >= 1 and from <= to <= rows.size
   claim every figure in result { figure.answer == answer and 1 <= figure.count <= group }
   claim rows_shown(result, answer) == rows_with(rows[from..to], answer)
+  claim are_drawn_from(result, rows, from, to, group)
 
   var figures = List<Figure>(), first_row = from, count = 0
   for at in from..to {
     invariant 0 <= count < group
     invariant rows_shown(figures, answer) + count == rows_with(rows[from..at], answer)
+    invariant are_drawn_from(figures, rows, from, at, group)
+    invariant count == 0 or (from <= first_row <= at - count and rows[first_row].answer == answer)
 
     if rows[at].answer != answer { continue }
     if count == 0 { first_row = at }

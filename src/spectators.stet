@@ -47,6 +47,19 @@ pub fn seat_of(rolled: Wave, section: Size) -> Seat {
   Seat.all[(from_low * (Seat.all.size - 1) + last / 2) / last]
 }
 
+// The lowest values get benches, the highest get armchairs, and no seat is barer than a lower one.
+pub proof fn comfort_rises_with_value(rolled: Wave, lower: Size, higher: Size) {
+  last = rolled.sections.size - 1
+  lowest = if rolled.start is :low { 0 } else { last }
+
+  require lower <= last, higher <= last
+  require if rolled.start is :low { lower < higher } else { lower > higher }
+
+  claim Int(seat_of(rolled, lower)) <= Int(seat_of(rolled, higher))
+  claim if lower == lowest { seat_of(rolled, lower) is :bench }
+  claim if higher == last - lowest { seat_of(rolled, higher) is :armchair }
+}
+
 // Draws from the back to the front. `crowd` has each section's figures.
 pub fn draw(rolled: Wave, crowd: [List<Figure>], plan: bowl.Plan, group: Size) -> Html {
   var drawn = List<(F64, Html)>()
