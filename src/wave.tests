@@ -1,3 +1,4 @@
+import random
 import ./helpers { Small, rows_of, sorted_rows }
 import ./question { Answer }
 
@@ -30,6 +31,29 @@ test "the order of the file can't move the flag" (
 ) {
   (one, other) = (sorted_rows(people), sorted_rows(people.reversed()))
   expect roll(one, start, count).sections == roll(other, start, count).sections
+}
+
+test "nor can any shuffle of a real file, however its values are spelled" (
+  people: List<(Small, Answer)>,
+  start: Start,
+  count: sections.Count,
+  seed: Int,
+) {
+  var lines: List<Text> = ["15,no"], rng = random.new(seed)
+  for (value, answer) in people {
+    written = rng.choice(["{value}", "${value}", "{value}.00"]) else panic("there are three")
+    lines.push("{written},{["yes", "no", "NA"][Int(answer)]}")
+  }
+
+  one = roll_file(lines, start, count)
+  rng.shuffle(edit lines)
+  other = roll_file(lines, start, count)
+  expect one.sections == other.sections and one.died_at()?.key == other.died_at()?.key
+}
+
+fn roll_file(lines: [Text], start: Start, count: sections.Count) -> Wave {
+  request = crowd.Request { by: "spend", stand: "back" }
+  roll(crowd.read("spend,back\n{lines.join("\n")}", request).rows, start, count)
 }
 
 test "exactly half keeps the wave alive" { expect flag("YnnYYn", 3) is none }
