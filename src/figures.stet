@@ -84,6 +84,11 @@ fn grouped(rows: [Row], from: Size, to: Size, group: Size) -> List<Figure> {
   figures = groups_of(:stands, rows, from, to, group)
     + groups_of(:sits, rows, from, to, group)
     + groups_of(:missing, rows, from, to, group)
+
+  // One answer at a time, since the search for all three at once only just finishes.
+  prove rows_shown(figures, :stands) == rows_with(rows[from..to], :stands)
+  prove rows_shown(figures, :sits) == rows_with(rows[from..to], :sits)
+  prove rows_shown(figures, :missing) == rows_with(rows[from..to], :missing)
   figures.sorted_by(figure => figure.first_row)
 }
 
@@ -91,6 +96,7 @@ fn groups_of(answer: Answer, rows: [Row], from: Size, to: Size, group: Size) -> 
   require group >= 1 and from <= to <= rows.size
   claim every figure in result { figure.answer == answer and 1 <= figure.count <= group }
   claim rows_shown(result, answer) == rows_with(rows[from..to], answer)
+  claim every other: Answer { other == answer or rows_shown(result, other) == 0 }
   claim are_drawn_from(result, rows, from, to, group)
 
   var figures = List<Figure>(), first_row = from, count = 0
