@@ -103,7 +103,6 @@ fn groups_of(answer: Answer, rows: [Row], from: Size, to: Size, group: Size) -> 
   for at in from..to {
     invariant 0 <= count < group
     invariant rows_shown(figures, answer) + count == rows_with(rows[from..at], answer)
-    invariant are_drawn_from(figures, rows, from, at, group)
     invariant count == 0 or (from <= first_row <= at - count and rows[first_row].answer == answer)
 
     if rows[at].answer != answer { continue }

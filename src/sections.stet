@@ -1,6 +1,8 @@
 // Divides a crowd into sections, and counts who stands in each.
 import ./crowd { Row }
 
+part proofs/sections
+
 // Each section needs room on the rim for its label.
 pub type Count = Int where 1 <= it <= 24
 
@@ -189,34 +191,6 @@ pub spec fn has_greatest_lead(rows: [Row], from: Int, aisle: Int, to: Int) -> Bo
 
 spec fn lead_in(rows: [Row]) -> Int {
   rows.count(row => row.answer is :stands) - rows.count(row => row.answer is :sits)
-}
-
-proof fn one_value_fewer(rows: [Row], from: Int, to: Int) {
-  require has_one_value(rows, from, to), is_aisle(rows, to)
-  claim value_count(rows[from..]) == 1 + value_count(rows[to..])
-}
-
-proof fn whole_crowd_section(rows: [Row], section: Section, wanted: Int) {
-  require section.from == 0, section.to == rows.size, wanted > 1
-  claim if has_one_value(rows, 0, rows.size) { value_count(rows) == 1 }
-  claim if is_even(section, rows, wanted) { value_count(rows) <= 2 }
-
-  if has_one_value(rows, 0, rows.size) {
-    one_value_fewer(rows, 0, rows.size)
-  } else if is_even(section, rows, wanted) {
-    prove 2 * ((rows.size + wanted - 1) / wanted) <= rows.size + 1
-    prove every at in 2..rows.size { not is_aisle(rows, at) }
-    no_aisle_means_one_value(rows, 1, rows.size)
-    one_value_fewer(rows, 0, 1)
-    one_value_fewer(rows, 1, rows.size)
-  }
-}
-
-proof fn no_aisle_means_one_value(rows: [Row], from: Int, to: Int) {
-  require 0 <= from < to <= rows.size, every at in from + 1..to { not is_aisle(rows, at) }
-  claim has_one_value(rows, from, to)
-
-  if from + 1 < to { no_aisle_means_one_value(rows, from, to - 1) }
 }
 
 spec fn end_of(sections: [Section]) -> Int {

@@ -2,6 +2,8 @@
 import ./crowd { Row }
 import ./sections { Section }
 
+part proofs/wave
+
 // The end of the seating order that the wave starts from.
 pub type Start = low | high
 
@@ -135,8 +137,9 @@ fn loneliest(rows: [Row], from: Size) -> Size? {
 
   var standers = List<Stander>(), gap = 0
   for at, row in rows {
+    // The list misses nobody so far, and `gap` counts from the last person in it.
     invariant lists_standers(standers, rows, at)
-    invariant gap == sitting_in(rows[last_row(standers)..at])
+      and gap == sitting_in(rows[row_after(standers, standers.size)..at])
 
     match row.answer {
       :stands => standers.push(Stander { row: at, gap: replace(edit gap, 0) })
@@ -149,11 +152,8 @@ fn loneliest(rows: [Row], from: Size) -> Size? {
   for at, stander in standers {
     invariant if best is none { best_score == (0, 0) }
     invariant if best is some(row) { standers.size == 1 or is_cut_off(rows, row, best_score.0) }
-    invariant every other in 0..rows.size {
-      if other >= from
-          and rows[other].answer is :stands
-          and at > 0
-          and other <= standers[at - 1].row {
+    invariant every other in from..row_after(standers, at) {
+      if rows[other].answer is :stands {
         best is some(row)
           and if standers.size == 1 {
             other == row
@@ -183,48 +183,4 @@ fn loneliest(rows: [Row], from: Size) -> Size? {
   }
 
   best
-}
-
-spec fn last_row(standers: [Stander]) -> Int {
-  if standers.size == 0 { 0 } else { standers[standers.size - 1].row }
-}
-
-// The list has everyone who stands before `end`, in order, each with the right gap.
-spec fn lists_standers(standers: [Stander], rows: [Row], end: Int) -> Bool {
-  0 <= end <= rows.size
-    and every at in 0..standers.size {
-      standers[at].row < end
-        and rows[standers[at].row].answer is :stands
-        and standers[at].gap >= 0
-        and if at > 0 {
-          standers[at - 1].row < standers[at].row
-            and standers[at].gap == sitting_in(rows[standers[at - 1].row..standers[at].row])
-        }
-        and every skipped in (if at == 0 {
-          0
-        } else {
-          standers[at - 1].row + 1
-        })..standers[at].row {
-          rows[skipped].answer is not :stands
-        }
-    }
-    and every later in (if standers.size == 0 { 0 } else { last_row(standers) + 1 })..end {
-      rows[later].answer is not :stands
-    }
-}
-
-// Whoever is nearest is next in the list, on one side or the other.
-proof fn nearest_is_a_neighbor(standers: [Stander], rows: [Row], at: Int, nearest: Int) {
-  require lists_standers(standers, rows, rows.size), 0 <= at < standers.size, standers.size > 1
-  require nearest
-    == if at == 0 {
-      standers[1].gap
-    } else if at == standers.size - 1 {
-      standers[at].gap
-    } else {
-      min(standers[at].gap, standers[at + 1].gap)
-    }
-
-  claim is_cut_off(rows, standers[at].row, nearest)
-  claim not is_cut_off(rows, standers[at].row, nearest + 1)
 }
