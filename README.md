@@ -27,17 +27,50 @@ counts toward no share. Over 1,000 rows, a figure stands for a group, and the pi
 It exits with 2 for a mistake in the options or the file, and 1 if the picture can't be written.
 
 ## What's proved
-- The sections take each seated row exactly once, count its answer correctly, and never end between
-  two equal values. Reading the file and sorting it are only tested.
-- The wave dies in the first section where fewer than half of those who answered stand, and survives
-  if there's none. That the aisle before it moves to a clean break is only tested.
-- However rows are grouped, a section's figures add up to its standing, seated and missing rows, and
-  the coats in lost property add up to the rows with no value.
-- A section's height is its share of a post, rounded down to 1/1700, and is below the railing just
-  when the share is below half.
-- Anyone who is named stands, in the section of the flop or beyond. That someone is named, and that
-  nobody is lonelier, is only tested.
+These hold for every input, in a run that finishes. That it never crashes is only tested.
 
-All of the drawing is only tested: that each figure is drawn once, that the ribbon is at those
-heights, that labels keep clear of each other and that a name can't break the SVG. Each run checks
-that `-o` isn't the input file.
+- **Every row is counted once.** The rows that are seated and those with no value add up to the
+  records that the CSV reader gives, and sorting loses none. The sections take each seated row
+  exactly once, and count its answer correctly. Splitting the file into records, and taking the right
+  cells from each, is only tested.
+- **A missing answer isn't a no.** An answer is missing just when its cell is recognized as a missing
+  mark that the test doesn't name. In a yes/no column only a yes stands and only a no sits, and an
+  answer that can't be read stops the run. Recognizing marks, words, numbers and dates, and the
+  comparisons, are only tested.
+- **The crowd is in order** of the values that were read, and equal values are never in different
+  sections. The lowest of several sections gets benches, the highest gets armchairs, and none is
+  barer than a lower one. That shuffling the file leaves the flag where it is, is only tested.
+- **There are at most as many sections as were asked for,** and at least two if the count and the
+  values allow. If there are no more values than sections, each has its own. Otherwise each section
+  in turn is as near to an equal share of the remaining rows as ties allow. Then just the aisle before
+  the flop moves, to where those standing have their greatest lead. The default count is only tested.
+- **The wave dies in the first section where fewer than half of those who answered stand,** and
+  survives if there's none. Moving the aisle doesn't change which section that is. The value on the
+  flag is only tested.
+- **The loneliest is named** just when someone stands in the section of the flop or beyond. They're
+  one of those people, and none of the others has more sitting between them and the nearest person
+  standing. Breaking a tie is only tested.
+- **However rows are grouped,** a section's figures are in order and add up to its standing, seated
+  and missing rows. None is more than a group, and the loneliest has one alone. The coats in lost
+  property add up to the rows with no value.
+- **A section's height is its share of a post,** rounded down to 1/1700, and is below the railing
+  just when the share is below half.
+
+The proofs stop before anything is drawn or put into words.
+
+## What's checked on each run
+`-o` is refused if it's the input file, or holds the same bytes. It's proved that no file is written
+unless it has passed that check. The check itself is only tested.
+
+## What's only tested
+Besides the jobs that are named above, all of the drawing. The tests read the finished SVG back, and
+measure it:
+- The ribbon, the thread and the beads are as high as each share, and the railing is at half, all the
+  way around. The ribbon falls at the flop, beside the flag, or else closes its loop.
+- Each row is drawn once, in its pose and its seat, in order around the bowl. The name is tied to the
+  loneliest, and each label to its section's post.
+- Grouping is stated whenever there is any, and the figures still add up.
+- Nothing in the file can become markup.
+
+Other tests check that the labels' places keep clear of each other. No test renders the picture, so
+the art, the lighting and how wide the viewer's font is have only been looked at.
