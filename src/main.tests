@@ -124,10 +124,17 @@ test "nor does it replace a file that came by standard input" with scenarios {
     arguments = "- --by spend --stand back -o in.csv"
     expect_refusal(arguments, "--out would replace the CSV file", customers)
     expect read_file("in.csv") == customers
+  })
+}
 
-    // Any other file is replaced as usual, even one of the same size.
-    expect run_command(arguments, input: customers.replace("Ann", "Amy")).exit_code == 0
-    expect read_file("in.csv")?.starts_with("<svg") == true
+test "nor one that was changed on its way through a pipe" with scenarios {
+  with_tool(() => {
+    expect_refusal(
+      "- --by spend --stand back -o in.csv",
+      "--out would replace a file that isn't a picture, and may be what's being piped in",
+      customers.replace("Ann", "Amy"),
+    )
+    expect read_file("in.csv") == customers
   })
 }
 
