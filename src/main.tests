@@ -138,6 +138,35 @@ test "nor one that was changed on its way through a pipe" with scenarios {
   })
 }
 
+test "whichever rows a pipe passes on, and in whatever order, their file is kept" (picks: List<u8>)
+    with scenarios {
+  lines = customers.lines()
+  piped = (lines.first_items(2) + picks.map(pick => lines[1 + pick % 9])).join("\n")
+  with_tool(() => {
+    expect run_command("- --by spend --stand back -o in.csv", input: piped).exit_code == 2
+    expect read_file("in.csv") == customers
+  })
+}
+
+test "a picture or an empty file is replaced, wherever the crowd comes from" with scenarios {
+  (source, had) = (each("-", "in.csv"), each("", "<svg></svg>\n", "<?xml version='1.0'?><svg/>"))
+  with_tool(() => {
+    scenarios.write_file("out", had)
+    printed = run_command("in.csv --by spend --stand back").stdout
+    expect run_command("{source} --by spend --stand back -o out", input: customers).exit_code == 0
+    expect read_file("out") == printed
+  })
+}
+
+test "so is any other file, if the crowd isn't piped in" with scenarios {
+  arguments = each("in.csv --by spend --stand back", "--example")
+  with_tool(() => {
+    scenarios.write_file("out", customers.replace("Ann", "Amy"))
+    expect run_command("{arguments} -o out").exit_code == 0
+    expect read_file("out")?.starts_with("<svg") == true
+  })
+}
+
 test "a damaged file is drawn or refused, and never crashes" (position: u16, new_byte: u8?)
     with scenarios {
   var input = copy customers.bytes

@@ -45,6 +45,18 @@ do
   cmp in.csv original
 done
 
+# Nor does it replace a file that was changed on its way, by any kind of pipe.
+mkfifo feed
+for command in \
+  'head -n 2 in.csv | "$@" - -o in.csv' \
+  'head -n 2 in.csv | "$@" /dev/stdin -o soft' \
+  'timeout 60 sh -c "head -n 2 in.csv > feed" & "$@" feed -o hard'
+do
+  expect_exit 2 sh -c "$command" sh "$PROGRAM" --by spend --stand back
+  expect_text err "may be what's being piped in"
+  cmp in.csv original
+done
+
 # Looking at the output first mustn't drain a pipe, or wait for one.
 expect_exit 0 sh -c '"$1" - --by spend --stand back -o /dev/stdout < in.csv | cat' sh "$PROGRAM"
 expect_text out '</svg>'
