@@ -37,8 +37,6 @@
   `region = NA` does. A blank line isn't a row.
 - Any other cell that can't be read stops the run, and its line is given. The answer of a row with no
   seating value isn't read. A file in which no row has both a value and an answer is refused.
-- `-o` is refused if it's the input, or holds exactly the same bytes, since a pipe doesn't say which
-  file it comes from. A file that's changed on its way through a pipe isn't recognized.
 - Column names and words match in any case. Currency and percent signs are ignored, and numbers that
   agree in their first 15 digits may tie.
 - Names come from a column called "name", or one that ends in "name", or the first column if it isn't

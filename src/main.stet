@@ -12,7 +12,7 @@ import ./wave
 const example_crowd: [u8] = embed "../examples/match.csv"
 
 // The only file that's ever written is one that has been found not to be the input.
-claim before io.save_or_print(out, _) { would_replace_input(out, _, _) returned false }
+claim before io.save_or_print(out, _) { check_output(out, _, _) returned _ }
 claim never uses files except [files.read, io.save_or_print]
 
 // Seats the rows of a CSV file in a plasticine stadium, and shows where a wave dies.
@@ -76,17 +76,30 @@ fn read_input(file: cli.FileOrDash?) -> List<u8> {
   io.reader_or_stdin(named.path()).read_all() catch e { fail Refusal { message: "{e}" } }
 }
 
-// A pipe doesn't say which file it comes from, so that file is known by what it holds.
-fn would_replace_input(out: Path?, input: Path?, bytes: [u8]) -> Bool {
-  target = out else return false
-  if input is some(source) {
-    is_same = io.is_same_file(source, target) catch e { fail Refusal { message: "{e}" } }
-    if is_same { return true }
-  }
+// Fails if saving the picture could lose the CSV file, which held `bytes`.
+fn check_output(out: Path?, file: cli.FileOrDash?, bytes: [u8]) {
+  target = out else return
+  found = io.stat(target) else return
+  if found.kind is not :file { return }
+  is_input = (file?.path() is some(source) and io.is_same_file(source, target))
+    or (found.size == bytes.size and io.read(target) == bytes)
+  if is_input { fail Refusal { message: "--out would replace the CSV file" } }
 
-  found = io.stat(target) else return false
-  found.kind is :file and found.size == bytes.size and io.read(target) == bytes
+  // A pipe doesn't say which file it comes from, and may have changed what was in it.
+  if is_piped(file) and found.size > 0 and not is_picture(io.read(target)) {
+    fail Refusal {
+      message: "--out would replace a file that isn't a picture, and may be what's being piped in",
+    }
+  }
 }
+
+fn is_piped(file: cli.FileOrDash?) -> Bool {
+  named = file else return false
+  source = named.path() else return true
+  io.stat(source)?.kind is not some(:file)
+}
+
+fn is_picture(bytes: [u8]) -> Bool { bytes.starts_with("<svg") or bytes.starts_with("<?xml") }
 
 fn read_crowd(bytes: [u8], request: crowd.Request) -> crowd.Crowd {
   text = bytes.utf8() else fail Refusal { message: "the file isn't UTF-8: save it as CSV UTF-8" }
@@ -105,10 +118,7 @@ fn run(options: Options) {
   out = options.out?.path()
   crowd.Crowd { rows, unplaced } = {
     bytes = read_input(options.file)
-    if would_replace_input(out, options.file?.path(), bytes) {
-      fail Refusal { message: "--out would replace the CSV file" }
-    }
-
+    check_output(out, options.file, bytes)
     read_crowd(bytes, request)
   }
 
