@@ -58,6 +58,18 @@ test "a column's name may hold a symbol" {
   expect ask("age>18 = no", "no") == :stands
 }
 
+test "a mistyped symbol isn't read as an equals sign and a word" {
+  expect parse("score => 50", columns, :point) fails _
+}
+
+test "a comparison with no column isn't asked of a column with no name" {
+  expect parse(">= 50", ["", "score"], :point) fails _
+}
+
+test "a column's name isn't cut short at another column's" {
+  expect parse("city=Paris = 1", ["city", "city=Paris"], :point).column == 1
+}
+
 test "a question that can't be asked is refused" {
   expect parse("height > 3", columns, :point) fails BadQuestion.unknown_column("height")
   expect parse("score >", columns, :point) fails BadQuestion.no_target
