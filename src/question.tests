@@ -70,6 +70,44 @@ test "a column's name isn't cut short at another column's" {
   expect parse("city=Paris = 1", ["city", "city=Paris"], :point).column == 1
 }
 
+test "of all the runs of symbols, just the seven comparisons are taken, and only after a name" {
+  symbols: List<Text> = ["", "<", ">", "=", "!"]
+  run = each(symbols[1..]) + each(symbols) + each(symbols)
+  (name, space) = (each("score", ""), each("", " "))
+  question = "{name}{space}{run}{space}10"
+  if name == "score" and run is "<" | "<=" | ">" | ">=" | "=" | "==" | "!=" {
+    expect parse(question, ["", "score"], :point).check is :compare(operator, target)
+      and operator.symbol == run
+      and target.folded == "10"
+  } else {
+    expect parse(question, ["", "score"], :point) fails _
+  }
+}
+
+test "any column can be asked about, however the others are named" (spellings: List<List<u8>>) {
+  // Each name grows out of the one before, so that they begin alike.
+  var names: List<Text> = ["a"]
+  for spelling in spellings.first_items(5) {
+    ending = spelling.map(pick => ["a", "1", "<", ">", "=", "!"][pick % 6]).join("")
+    names.push_unique(names[names.size - 1] + ending)
+  }
+
+  for column, name in names {
+    for operator in Operator.all {
+      question = parse("{name} {operator.symbol} 10", names, :point)
+      expect question.column == column
+      expect question.check is :compare(found, target)
+        and found == operator
+        and target.folded == "10"
+    }
+  }
+}
+
+test "a word may begin with a symbol, after a space" {
+  expect ask("score = >50K", ">50K") == :stands
+  expect ask("score != <=50K", "<=50K") == :sits
+}
+
 test "a question that can't be asked is refused" {
   expect parse("height > 3", columns, :point) fails BadQuestion.unknown_column("height")
   expect parse("score >", columns, :point) fails BadQuestion.no_target
