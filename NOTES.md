@@ -39,6 +39,8 @@
   seating value isn't read. A file in which no row has both a value and an answer is refused.
 - Column names and words match in any case. Currency and percent signs are ignored, and numbers that
   agree in their first 15 digits may tie.
+- A test names the longest column that it can, and any symbol but a comparison, such as `=>`, is
+  refused. A word that begins with a symbol needs a space before it, as in `income = >50K`.
 - Names come from a column called "name", or one that ends in "name", or the first column if it isn't
   being measured. Otherwise a row is named by its line. A tag shows up to 40 letters.
 - Percentages are rounded down, so 49.9% never reads as 50%.

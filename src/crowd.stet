@@ -17,6 +17,8 @@ pub type Problem =
   | no_rows
   | no_answers
   | unknown_column(wanted: Text, names: List<Text>)
+  | no_column
+  | unknown_symbol(Text)
   | no_target
   | target_has_no_order(Text)
   | bad_cell(line: Int, column: Text, found: Text, expected: Text)
@@ -96,6 +98,8 @@ fn find_columns(names: [Text], request: Request) -> Columns {
   asked = question.parse(request.stand, names, request.mark) catch e {
     fail match e {
       :unknown_column(wanted) => Problem.unknown_column(wanted, names)
+      :no_column => Problem.no_column
+      :unknown_symbol(symbol) => Problem.unknown_symbol(symbol)
       :no_target => Problem.no_target
       :target_has_no_order(target) => Problem.target_has_no_order(target)
     }

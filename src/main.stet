@@ -64,6 +64,8 @@ fn explain(problem: crowd.Problem) -> Text {
     :no_rows => "the file has no rows"
     :no_answers => "no row has both a value to be seated by and an answer"
     :unknown_column(wanted, names) => "no column is called \"{wanted}\". There's {names.join(", ")}"
+    :no_column => "--stand needs to begin with a column, as in \"score >= 50\""
+    :unknown_symbol(symbol) => "--stand compares by =, !=, <, <=, > or >=, and not by \"{symbol}\""
     :no_target => "--stand needs something to compare with, as in \"score >= 50\""
     :target_has_no_order(target) => "--stand needs a number or a date in place of \"{target}\""
     :bad_cell(line, column, found, expected) =>

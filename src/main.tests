@@ -98,6 +98,14 @@ test "each mistake is explained" with scenarios {
       "in.csv --by spend --stand name",
       `line 2: expected yes or no for name, but found "Ann"`,
     )
+    expect_refusal(
+      "in.csv --by spend --stand 'spend => 5'",
+      `--stand compares by =, !=, <, <=, > or >=, and not by "=>"`,
+    )
+    expect_refusal(
+      "in.csv --by spend --stand '>= 5'",
+      `--stand needs to begin with a column, as in "score >= 50"`,
+    )
     expect_refusal("- --by a --stand b", "the file isn't UTF-8: save it as CSV UTF-8", [0xff])
   })
 }

@@ -3,7 +3,8 @@ import ./cell
 
 pub type Answer = stands | sits | missing
 
-// A symbol comes before any other that it begins with.
+const symbol_bytes = ascii_set("<>=!")
+
 table Operator | symbol: Str | if_below: Bool | if_equal: Bool | if_above: Bool {
   at_most      | "<="        | true           | true           | false
   at_least     | ">="        | false          | true           | true
@@ -22,7 +23,12 @@ data Target { folded: Text, value: cell.Value? }
 
 pub type Question { pub readonly column: Size, check: Check, mark: cell.DecimalMark }
 
-pub type BadQuestion = unknown_column(Text) | no_target | target_has_no_order(Text)
+pub type BadQuestion =
+  | no_column
+  | unknown_column(Text)
+  | unknown_symbol(Text)
+  | no_target
+  | target_has_no_order(Text)
 
 // A cell that the question can't be asked of.
 pub data Unreadable { expected: Text }
@@ -33,18 +39,21 @@ pub fn find_column(names: [Text], wanted: Str) -> Size? {
     else names.find_where(name => cell.folded(name) == cell.folded(wanted))
 }
 
-// A column's name may itself hold a symbol, so this takes the first symbol that follows a name.
+// A column's name may itself hold a symbol, so this takes the longest name that a symbol follows.
 pub fn parse(text: Str, names: [Text], mark: cell.DecimalMark) -> Question {
   if find_column(names, text) is some(column) { return Question { column, check: :is_yes, mark } }
-  for at in 0..text.size {
-    operator =
-      Operator.all.first_where(each => text.bytes[at..].starts_with(each.symbol)) else continue
+  for at in reverse 0..text.size {
+    if not symbol_bytes.has(text[at]) { continue }
+    if text[..at].is_blank() { fail BadQuestion.no_column }
     column = find_column(names, text[..at].trim()) else continue
-    target = read_target(text[at + operator.symbol.size..].trim(), operator, mark)
+    symbol = text[at..text.skip(at, symbol_bytes)]
+    operator = Operator.all.first_where(each => each.symbol == symbol)
+      else fail BadQuestion.unknown_symbol(symbol)
+    target = read_target(text[at + symbol.size..].trim(), operator, mark)
     return Question { column, check: :compare(operator, target), mark }
   }
 
-  name_end = text.find_in(ascii_set("<>=!")) else text.size
+  name_end = text.find_in(symbol_bytes) else text.size
   fail BadQuestion.unknown_column(text[..name_end].trim())
 }
 

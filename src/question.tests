@@ -59,11 +59,11 @@ test "a column's name may hold a symbol" {
 }
 
 test "a mistyped symbol isn't read as an equals sign and a word" {
-  expect parse("score => 50", columns, :point) fails _
+  expect parse("score => 50", columns, :point) fails BadQuestion.unknown_symbol("=>")
 }
 
 test "a comparison with no column isn't asked of a column with no name" {
-  expect parse(">= 50", ["", "score"], :point) fails _
+  expect parse(">= 50", ["", "score"], :point) fails BadQuestion.no_column
 }
 
 test "a column's name isn't cut short at another column's" {
