@@ -53,6 +53,18 @@ test "a number with the wrong decimal mark isn't taken for a different answer" {
   }
 }
 
+test "a spreadsheet's error isn't taken for an answer" {
+  expect ask("score = 1", "#DIV/0!") fails Unreadable { .. }
+}
+
+test "a date in another form isn't taken for a different day" {
+  expect ask("score = 2026-01-05", "2026-01-05 00:00:00") fails Unreadable { .. }
+}
+
+test "the question's own number can't have the wrong decimal mark" {
+  expect parse("score = 1,5", columns, :point) fails _
+}
+
 test "a column's name may hold a symbol" {
   expect parse("age>18", columns, :point).column == 2
   expect ask("age>18 = no", "no") == :stands
