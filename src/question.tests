@@ -65,6 +65,61 @@ test "the question's own number can't have the wrong decimal mark" {
   expect parse("score = 1,5", columns, :point) fails _
 }
 
+test "no question gets an answer from a broken cell, unless it names that error" {
+  error = each("#DIV/0!", "#VALUE!", "#REF!", "#NAME?", "#NUM!", " #SPILL! ", "#¡VALOR!")
+  for operator in Operator.all {
+    for target in ["1", "2026-01-05"] {
+      expect ask("score {operator.symbol} {target}", error) fails Unreadable { .. }
+    }
+  }
+
+  expect ask(each("score", "score = yes", "score != nord"), error) fails Unreadable { .. }
+  expect ask("score = {error}", error) == :stands
+}
+
+// Returns none if the question or the cell is refused.
+fn answer_to(question: Str, text: Str, mark: cell.DecimalMark) -> Answer? {
+  parse(question, columns, mark).ask(text) catch _ { return none }
+}
+
+test "a number never differs from itself, however each side writes it" (
+  whole: i16,
+  mark: cell.DecimalMark,
+) {
+  grouped = Int(whole).with_commas()
+  spellings: List<Text> = [
+    "{whole}.5",
+    "{whole},50",
+    "{grouped}.50 %",
+    "{grouped.replace(",", ".")},5 €",
+  ]
+  for target in spellings {
+    for text in spellings {
+      is_readable = cell.value(target, mark) is not none and cell.value(text, mark) is not none
+      expected: Answer? = if is_readable { :stands } else { none }
+      expect answer_to("score = {target}", text, mark) == expected
+    }
+  }
+}
+
+test "nor does a day" (month: u8, day: u8, mark: cell.DecimalMark) {
+  (m, d) = (month % 12 + 1, day % 28 + 1)
+  date = "2026-{m.zero_pad(2)}-{d.zero_pad(2)}"
+  for other in ["{date} 00:00", "{date}T09:30Z", "{d}/{m}/2026", "{d}.{m}.26", "Day {d} of 2026"] {
+    for symbol in ["=", "!="] {
+      expect answer_to("score {symbol} {date}", other, mark) is none
+      expect answer_to("score {symbol} {other}", date, mark) is none
+    }
+
+    expect answer_to("score = {other}", other, mark) == Answer.stands
+  }
+}
+
+test "a word that can't be the same value still differs from it" {
+  (one, other) = each(("2026-01-05", "never"), ("3", "3b"), ("3", "#3"), ("nord", "#yay!"))
+  expect ask("score = {one}", other) == :sits and ask("score = {other}", one) == :sits
+}
+
 test "a column's name may hold a symbol" {
   expect parse("age>18", columns, :point).column == 2
   expect ask("age>18 = no", "no") == :stands
