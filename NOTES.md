@@ -12,8 +12,8 @@
 - **Is a row with no seating value a "missing answer"?** It has no place in the order, so it's a
   coat on a seat outside the stadium, and is counted apart.
 - **Can a word be compared with a number?** Under `=` and `!=` it simply differs, so that `block = 3`
-  works in a column that also has `3b`. But then `#DIV/0!` differs too, and isn't refused as it is
-  under `<`. A number with the other decimal mark is always refused.
+  works in a column that also has `3b`. But then `unknown`, `3 kg` and `(3)` differ too, where `<`
+  refuses them. The alternative is to refuse every word in such a column.
 
 ## Rules that must always hold
 1. Every row is counted once: standing, seated or as a coat, however large the file is.
@@ -37,6 +37,8 @@
   `region = NA` does. A blank line isn't a row.
 - Any other cell that can't be read stops the run, and its line is given. The answer of a row with no
   seating value isn't read. A file in which no row has both a value and an answer is refused.
+- Even `=` and `!=` refuse a number with the other decimal mark, a date against anything else that
+  has a digit, and a spreadsheet's error such as `#DIV/0!`, unless the test names that error.
 - Column names and words match in any case. Currency and percent signs are ignored, and numbers that
   agree in their first 15 digits may tie.
 - A test names the longest column that it can, and any symbol but a comparison, such as `=>`, is

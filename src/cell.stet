@@ -21,6 +21,14 @@ pub fn folded(text: Str) -> Text { unicode.fold_full(unicode.trim(text)) }
 
 pub fn is_missing(text: Str) -> Bool { missing_marks.has(folded(text)) }
 
+// Spreadsheets write a formula that failed as #DIV/0!, #NAME? or the like, in each language.
+pub fn is_error(text: Str) -> Bool {
+  word = unicode.trim(text)
+  word.starts_with("#")
+    and (word.ends_with("!") or word.ends_with("?"))
+    and word == word.upper_ascii()
+}
+
 pub fn yes_or_no(text: Str) -> Bool? {
   word = folded(text)
   if yes_words.has(word) { true } else if no_words.has(word) { false } else { none }
@@ -36,6 +44,14 @@ pub fn value(text: Str, mark: DecimalMark) -> Value? {
 
   // Minus zero has bits of its own, but has to tie with zero.
   Value { kind: :number, key: (if amount == 0.0 { 0.0 } else { amount }).ordered_bits() }
+}
+
+// Says whether the text may be a value of this kind, even if it's in a form that `value` refuses.
+pub fn could_be(text: Str, kind: Kind) -> Bool {
+  match kind {
+    :number => DecimalMark.all.any(mark => value(text, mark)?.kind == Kind.number)
+    :date => text.bytes.any(byte => byte.is_digit())
+  }
 }
 
 fn is_unit(c: Char) -> Bool { c is '$' | '£' | '€' | '¥' | '₹' | '%' or c.is_space() }

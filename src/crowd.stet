@@ -20,7 +20,7 @@ pub type Problem =
   | no_column
   | unknown_symbol(Text)
   | no_target
-  | target_has_no_order(Text)
+  | unreadable_target(Text)
   | bad_cell(line: Int, column: Text, found: Text, expected: Text)
 
 data Columns { by: Size, question: question.Question, name: Size? }
@@ -101,7 +101,7 @@ fn find_columns(names: [Text], request: Request) -> Columns {
       :no_column => Problem.no_column
       :unknown_symbol(symbol) => Problem.unknown_symbol(symbol)
       :no_target => Problem.no_target
-      :target_has_no_order(target) => Problem.target_has_no_order(target)
+      :unreadable_target(target) => Problem.unreadable_target(target)
     }
   }
 

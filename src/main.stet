@@ -67,7 +67,7 @@ fn explain(problem: crowd.Problem) -> Text {
     :no_column => "--stand needs to begin with a column, as in \"score >= 50\""
     :unknown_symbol(symbol) => "--stand compares by =, !=, <, <=, > or >=, and not by \"{symbol}\""
     :no_target => "--stand needs something to compare with, as in \"score >= 50\""
-    :target_has_no_order(target) => "--stand needs a number or a date in place of \"{target}\""
+    :unreadable_target(target) => "--stand needs a number or a date in place of \"{target}\""
     :bad_cell(line, column, found, expected) =>
       "line {line}: expected {expected} for {column}, but found \"{found}\""
   }

@@ -28,7 +28,7 @@ pub type BadQuestion =
   | unknown_column(Text)
   | unknown_symbol(Text)
   | no_target
-  | target_has_no_order(Text)
+  | unreadable_target(Text)
 
 // A cell that the question can't be asked of.
 pub data Unreadable { expected: Text }
@@ -60,7 +60,10 @@ pub fn parse(text: Str, names: [Text], mark: cell.DecimalMark) -> Question {
 fn read_target(text: Str, operator: Operator, mark: cell.DecimalMark) -> Target {
   if text.is_empty() { fail BadQuestion.no_target }
   value = cell.value(text, mark)
-  if value is none and operator.needs_order() { fail BadQuestion.target_has_no_order(text) }
+  if value is none and (operator.needs_order() or cell.could_be(text, :number)) {
+    fail BadQuestion.unreadable_target(text)
+  }
+
   Target { folded: cell.folded(text), value }
 }
 
@@ -91,16 +94,25 @@ pub fn Question.ask(self, text: Str) -> Answer {
 }
 
 fn compare(text: Str, operator: Operator, target: Target, mark: cell.DecimalMark) -> Bool {
+  value = cell.value(text, mark)
   if target.value is some(wanted) {
-    if cell.value(text, mark) is some(found) and found.kind == wanted.kind {
+    if value is some(found) and found.kind == wanted.kind {
       if found.key == wanted.key { return operator.if_equal }
       return if found.key < wanted.key { operator.if_below } else { operator.if_above }
     }
 
     // A code such as 3b just differs from 3, but 3,0 may be 3 with the wrong decimal mark.
-    is_doubtful = cell.DecimalMark.all.any(other => cell.value(text, other)?.kind == wanted.kind)
-    if operator.needs_order() or is_doubtful { fail Unreadable { expected: wanted.kind.noun } }
+    if operator.needs_order() or cell.could_be(text, wanted.kind) {
+      fail Unreadable { expected: wanted.kind.noun }
+    }
   }
 
-  if cell.folded(text) == target.folded { operator.if_equal } else { not operator.if_equal }
+  if cell.folded(text) == target.folded { return operator.if_equal }
+
+  // A broken cell says nothing, and a target such as 5/1/2026 may be the very date that's here.
+  if cell.is_error(text) or (value is some(found) and cell.could_be(target.folded, found.kind)) {
+    fail Unreadable { expected: "something like {target.folded}" }
+  }
+
+  not operator.if_equal
 }

@@ -62,7 +62,7 @@ test "a date in another form isn't taken for a different day" {
 }
 
 test "the question's own number can't have the wrong decimal mark" {
-  expect parse("score = 1,5", columns, :point) fails _
+  expect parse("score = 1,5", columns, :point) fails BadQuestion.unreadable_target("1,5")
 }
 
 test "no question gets an answer from a broken cell, unless it names that error" {
@@ -178,7 +178,7 @@ test "a word may begin with a symbol, after a space" {
 test "a question that can't be asked is refused" {
   expect parse("height > 3", columns, :point) fails BadQuestion.unknown_column("height")
   expect parse("score >", columns, :point) fails BadQuestion.no_target
-  expect parse("score > high", columns, :point) fails BadQuestion.target_has_no_order("high")
+  expect parse("score > high", columns, :point) fails BadQuestion.unreadable_target("high")
 }
 
 test "no question panics" (question: Text, text: Text) {
