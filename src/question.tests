@@ -8,6 +8,10 @@ test "a column alone asks for yes or no" {
   expect ask("came back", "maybe") fails Unreadable { expected: "yes or no" }
 }
 
+test "asking for no finds those who wrote FALSE" {
+  expect ask("came back = no", "FALSE") == :stands
+}
+
 test "each comparison means what it says" {
   score = each(-1, 9, 10, 11, 100)
   for (symbol, holds) in [
