@@ -12,6 +12,25 @@ test "asking for no finds those who wrote FALSE" {
   expect ask("came back = no", "FALSE") == :stands
 }
 
+test "a yes/no column divides the crowd the same way, however it's asked" {
+  text = each("yes", "Y", "TRUE", "t", "1", "1.0", "No", "n", "false", "F", "0", "0.0")
+  plain = ask("came back", text)
+  for same in ["= yes", "== TRUE", "!= no", "!= false"] {
+    expect ask("came back {same}", text) == plain
+  }
+
+  for opposite in ["= No", "== false", "!= yes", "!= true"] {
+    expect ask("came back {opposite}", text)
+      == if plain is :stands { Answer.sits } else { Answer.stands }
+  }
+}
+
+test "a letter or a digit matches only itself, since it may be a code" {
+  expect ask("région = F", each("N", "0", "no")) == :sits
+  expect ask("région = 1", each("T", "yes")) == :sits
+  expect ask("région = no", each("maybe", "2")) == :sits
+}
+
 test "each comparison means what it says" {
   score = each(-1, 9, 10, 11, 100)
   for (symbol, holds) in [
