@@ -37,6 +37,8 @@
   `region = NA` does. A blank line isn't a row.
 - Any other cell that can't be read stops the run, and its line is given. The answer of a row with no
   seating value isn't read. A file in which no row has both a value and an answer is refused.
+- `= yes`, `= no`, `= true` and `= false` match every way to write that answer, and so does `!=`.
+  `= N` or `= 0` doesn't, since it may be a code.
 - Even `=` and `!=` refuse a number with the other decimal mark, a date against anything else that
   has a digit, and a spreadsheet's error such as `#DIV/0!`, unless the test names that error.
 - Column names and words match in any case. Currency and percent signs are ignored, and numbers that

@@ -109,6 +109,12 @@ fn compare(text: Str, operator: Operator, target: Target, mark: cell.DecimalMark
 
   if cell.folded(text) == target.folded { return operator.if_equal }
 
+  // Asking for no finds FALSE and 0 too. A target such as N or 0 may be a code, so it doesn't.
+  is_yes_or_no = target.folded is "yes" | "no" | "true" | "false"
+  if is_yes_or_no and cell.yes_or_no(text) == cell.yes_or_no(target.folded) {
+    return operator.if_equal
+  }
+
   // A broken cell says nothing, and a target such as 5/1/2026 may be the very date that's here.
   if cell.is_error(text) or (value is some(found) and cell.could_be(target.folded, found.kind)) {
     fail Unreadable { expected: "something like {target.folded}" }
