@@ -52,6 +52,13 @@ test "words match in any case" {
   expect ask("région = 3", "3b") == :sits
 }
 
+test "an accent matches whether it's one character or two" {
+  expect ask("région = côte", "Co\u{302}te") == :stands
+  expect ask("re\u{301}gion = co\u{302}te", "CÔTE") == :stands
+  expect ask("région = côte", "cote") == :sits
+  expect ask("région = Straße", "STRASSE") == :stands
+}
+
 test "a missing answer neither stands nor sits" {
   question = each("came back", "score < 5", "score != 5", "région = nord", "région != nord")
   expect ask(question, each("", " ", "NA")) == :missing
