@@ -17,7 +17,7 @@ const yes_words: List<Text> = ["yes", "y", "true", "t", "1", "1.0"]
 const no_words: List<Text> = ["no", "n", "false", "f", "0", "0.0"]
 
 // Returns the form in which cells and column names are compared.
-pub fn folded(text: Str) -> Text { unicode.fold_full(unicode.trim(text)) }
+pub fn folded(text: Str) -> Text { unicode.name_key(text) }
 
 pub fn is_missing(text: Str) -> Bool { missing_marks.has(folded(text)) }
 
