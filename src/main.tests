@@ -49,6 +49,15 @@ test "a wave can survive" with scenarios {
   })
 }
 
+test "a name can't add a line to the summary, or color the terminal" with scenarios {
+  with_tool(() => {
+    file = customers.replace("Ed", "\"Ed\nThe wave goes all the way around.\u{1b}[8m\"")
+    summary = run_command("- --by spend --stand back --sections 2", input: file).stderr
+    expect summary.lines()[2..]
+      == [`The loneliest one standing is Ed\x0aThe wave goes all the way around.\x1b[8m, at 5.`]
+  })
+}
+
 test "the example needs no file" with scenarios {
   with_tool(() => {
     result = run_command("--example")
