@@ -128,7 +128,7 @@ fn run(options: Options) {
   rolled = wave.roll(rows, options.from, count)
   svg = picture.draw(rolled, unplaced, request)
   io.save_or_print(out, add => add(svg))
-  for line in story.summary(rolled, unplaced) { io.print_error(line) }
+  for line in story.summary(rolled, unplaced) { io.print_error(system.unquoted_line(line)) }
 }
 
 fn main() -> u8 {
