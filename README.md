@@ -31,12 +31,14 @@ These hold for every input, in a run that finishes. That it never crashes is onl
 
 - **Every row is counted once.** The rows that are seated and those with no value add up to the
   records that the CSV reader gives, and sorting loses none. The sections take each seated row
-  exactly once, and count its answer correctly. Splitting the file into records, and taking the right
-  cells from each, is only tested.
+  exactly once, and count its answer correctly. Those sections and that count of rows with no value
+  are what's handed over to be drawn. Splitting the file into records, taking the right cells from
+  each, and telling which rows have no value, are only tested.
 - **A missing answer isn't a no.** An answer is missing just when its cell is recognized as a missing
-  mark that the test doesn't name. In a yes/no column only a yes stands and only a no sits, and an
-  answer that can't be read stops the run. Recognizing marks, words, numbers and dates, and the
-  comparisons, are only tested.
+  mark that the test doesn't name. When the test is just a column, only a yes stands and only a no
+  sits. Each seated row keeps the answer that it gave, and one that can't be read stops the run.
+  Reading the test, recognizing marks, words, numbers and dates, and the comparisons (even `= no`),
+  are only tested.
 - **The crowd is in order** of the values that were read, and equal values are never in different
   sections. The lowest of several sections gets benches, the highest gets armchairs, and none is
   barer than a lower one. That shuffling the file leaves the flag where it is, is only tested.

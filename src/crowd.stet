@@ -65,6 +65,12 @@ fn read_rows(edit reader: csv.Reader, columns: Columns, mark: cell.DecimalMark) 
   // An answer that can't be read is never passed over.
   claim if succeeds { question.Question.ask never failed }
 
+  // Each row has the answer that the question gave, so a missing one can't become a no.
+  claim if succeeds {
+    result.rows.size == question.Question.ask.calls.size
+      and every at, row in result.rows { question.Question.ask.calls[at].result == row.answer }
+  }
+
   var rows = List<Row>(), unplaced = 0, kind: cell.Kind? = none
   while reader.next() {
     invariant rows.size + unplaced == csv.Reader.next.calls.size

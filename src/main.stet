@@ -104,6 +104,8 @@ fn is_piped(file: cli.FileOrDash?) -> Bool {
 fn is_picture(bytes: [u8]) -> Bool { bytes.starts_with("<svg") or bytes.starts_with("<?xml") }
 
 fn read_crowd(bytes: [u8], request: crowd.Request) -> crowd.Crowd {
+  claim if succeeds { last crowd.read returned seated and result == seated }
+
   text = bytes.utf8() else fail Refusal { message: "the file isn't UTF-8: save it as CSV UTF-8" }
   crowd.read(text, request) catch e {
     fail Refusal {
@@ -116,6 +118,15 @@ fn read_crowd(bytes: [u8], request: crowd.Request) -> crowd.Crowd {
 }
 
 fn run(options: Options) {
+  // The wave meets every row that was read, and the picture is of that wave and those coats.
+  claim before wave.roll(seated, _, _) { last read_crowd returned read and seated == read.rows }
+  claim before picture.draw(drawn, coats, _) {
+    last wave.roll returned rolled_once
+      and drawn == rolled_once
+      and last read_crowd returned read
+      and coats == read.unplaced
+  }
+
   request = request_of(options)
   out = options.out?.path()
   crowd.Crowd { rows, unplaced } = {
