@@ -9,11 +9,27 @@
   put that up to a section away from a clean break, so the aisle before that section is moved to
   where those standing have their greatest lead. That makes the drop between those two sections look
   as sharp as it can. No aisle is added, so a dip that leaves its section at half doesn't count.
+- **Should a clean break near either end get an aisle of its own?** It doesn't. Of 1,000 rows, if just
+  the first 40 stand, the wave "never gets going", and the flag is on someone standing. If just the
+  last 40 sit, it goes all the way around. An added aisle would find both, but would let a few rows
+  decide a share.
+- **May the flag give a value where nobody answered?** It does if the flop's section begins with
+  coats. With yes up to 39, blanks to 69 and no from 70, it says 68. The alternative is the first
+  value in that section that has an answer.
 - **Is a row with no seating value a "missing answer"?** It has no place in the order, so it's a
   coat on a seat outside the stadium, and is counted apart.
 - **Can a word be compared with a number?** Under `=` and `!=` it simply differs, so that `block = 3`
   works in a column that also has `3b`. But then `unknown`, `3 kg` and `(3)` differ too, where `<`
   refuses them. The alternative is to refuse every word in such a column.
+- **Should a word that no row has be refused?** It isn't, so that `status != failed` can go all the
+  way around. But then everyone sits for a typo, for quotes as in `region = "north"`, and for
+  `a = 1 or a = 2`. The alternatives are a refusal, or a warning in the summary.
+- **Is `45%` 45 or 0.45?** It's 45, so `rate >= 50` suits a column of percentages, but `rate >= 0.5`
+  stands 45% up. Likewise $5 ties with ¥5. The alternative is to refuse units that don't match.
+- **Is a blank line a row, in a file of one column?** It isn't, though that's how a spreadsheet may
+  write an empty cell there. The alternative is a coat for each, even at the end of the file.
+- **Should the file's order decide who is loneliest?** Equal values sit in that order, so with few
+  values, a shuffle can change the name. The alternative is to measure from value to value.
 
 ## Rules that must always hold
 1. Every row is counted once: standing, seated or as a coat, however large the file is.
