@@ -135,8 +135,7 @@ fn run(options: Options) {
     read_crowd(bytes, request)
   }
 
-  count = options.sections else sections.usual_count(rows.count(row => row.answer is not :missing))
-  rolled = wave.roll(rows, options.from, count)
+  rolled = wave.roll(rows, options.from, options.sections)
   svg = picture.draw(rolled, unplaced, request)
   io.save_or_print(out, add => add(svg))
   for line in story.summary(rolled, unplaced) { io.print_error(system.unquoted_line(line)) }

@@ -38,7 +38,10 @@ pub spec fn is_tally_of(counted: Tally, rows: [Row]) -> Bool {
 pub data Section { from: Size, to: Size, tally: Tally } where from < to
 
 // A small crowd gets fewer sections, so that one person doesn't decide a share.
-pub fn usual_count(answers: Size) -> Count { (answers.isqrt() * 3 / 4).clamp(2, 12) }
+pub fn usual_count(rows: [Row]) -> Count {
+  answers = rows.count(row => row.answer is not :missing)
+  (answers.isqrt() * 3 / 4).clamp(2, 12)
+}
 
 // Makes at most `wanted` sections, as even as ties allow. The rows may rise or fall.
 pub fn divide(rows: [Row], wanted: Count) -> List<Section> {

@@ -17,8 +17,10 @@ pub data Wave {
   loneliest: Size?,
 }
 
-pub fn roll(take seated: List<Row>, start: Start, section_count: sections.Count) -> Wave {
+// `asked` is the number of sections that the user asked for, if any.
+pub fn roll(take seated: List<Row>, start: Start, asked: sections.Count?) -> Wave {
   proved require crowd.is_rising(seated)
+  spec section_count = asked else sections.usual_count(result.rows)
   claim result.start == start
   claim result.rows == if start is :low { old seated } else { (old seated).reversed() }
   claim sections.is_division_of(result.sections, result.rows)
@@ -85,7 +87,7 @@ pub fn roll(take seated: List<Row>, start: Start, section_count: sections.Count)
   }
 
   rows = if start is :low { seated } else { seated.reversed() }
-  var divided = sections.divide(rows, section_count)
+  var divided = sections.divide(rows, asked else sections.usual_count(rows))
   if first_below_half(divided) is some(at) and at > 0 {
     divided = sections.move_aisle(divided, rows, at)
   }
