@@ -1,5 +1,6 @@
 // These tests run the real main on a simulated machine.
 import server/scenarios { CommandResult, read_file, run_command }
+import ./helpers
 import ./ruler
 
 const customers = """
@@ -85,6 +86,42 @@ test "the usual number of sections goes by how many answered" with scenarios {
     for spend in 0..100 { file.add("{spend},{if spend < 36 { "no" } else { "" }}\n") }
     expect run_command("- --by spend --stand back", input: file).stderr
       .contains("In the section for 0 to 24, 0 of 25 stand")
+  })
+}
+
+// Makes a file with the values 1, 2, 3 and so on, from Y for yes, n for no and ? for a blank.
+fn file_of(pattern: Str) -> Text {
+  var file = "v,ok\n"
+  for at, row in helpers.rows_of(pattern) {
+    file.add("{at + 1},{["yes", "no", ""][Int(row.answer)]}\n")
+  }
+
+  file
+}
+
+fn summary_for(file: Str, options: Str) -> Text {
+  result = run_command("- --by v {options} -o out.svg", input: file)
+  expect result.exit_code == 0 and result.stdout == ""
+  result.stderr
+}
+
+test "a clean break near either end is found" with scenarios {
+  with_tool(() => {
+    expect summary_for(file_of("Y".repeat(6) + "n".repeat(94)), "--stand ok")
+      .starts_with("The wave dies at 7. In the section for 7 to 15, 0 of 9 stand")
+    expect summary_for(file_of("Y".repeat(94) + "n".repeat(6)), "--stand ok")
+      .starts_with("The wave dies at 95. In the section for 95 to 100, 0 of 6 stand")
+    expect summary_for(file_of("nYnnnn" + "Y".repeat(94)), "--stand ok --from high")
+      .starts_with("The wave dies at 6. In the section for 1 to 6, 1 of 6 stand")
+  })
+}
+
+test "but --sections adds no aisle for it, even if it asks for the usual number" with scenarios {
+  with_tool(() => {
+    expect summary_for(file_of("Y".repeat(6) + "n".repeat(94)), "--stand ok --sections 7")
+      .starts_with("The wave dies at 1. In the section for 1 to 15, 6 of 15 stand, so it never")
+    expect summary_for(file_of("Y".repeat(94) + "n".repeat(6)), "--stand ok --sections 7")
+      .starts_with("The wave goes all the way around.")
   })
 }
 
