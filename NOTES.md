@@ -8,11 +8,7 @@
   gives the first value that the wave meets in the first section below half. Even sections would
   put that up to a section away from a clean break, so the aisle before that section is moved to
   where those standing have their greatest lead. That makes the drop between those two sections look
-  as sharp as it can. No aisle is added, so a dip that leaves its section at half doesn't count.
-- **Should a clean break near either end get an aisle of its own?** It doesn't. Of 1,000 rows, if just
-  the first 40 stand, the wave "never gets going", and the flag is on someone standing. If just the
-  last 40 sit, it goes all the way around. An added aisle would find both, but would let a few rows
-  decide a share.
+  as sharp as it can. Away from the ends, a dip that leaves its section at half doesn't count.
 - **May the flag give a value where nobody answered?** It does if the flop's section begins with
   coats. With yes up to 39, blanks to 69 and no from 70, it says 68. The alternative is the first
   value in that section that has an answer.
@@ -32,10 +28,11 @@
   values, a shuffle can change the name. The alternative is to measure from value to value.
 
 ## Rules that must always hold
-1. Every row is counted once: standing, seated or as a coat, however large the file is.
+1. Every row is counted once: standing, seated or as a coat, however large the file is. Each row in
+   the bowl is in exactly one section, with or without an added aisle.
 2. A missing answer is never taken for a "no", and a cell that can't be read is never guessed at.
-3. The wave dies in the first section where fewer than half stand, and nowhere else. If there's no
-   such section, it goes all the way around.
+3. The wave dies in the first drawn section where fewer than half stand, and nowhere else. If
+   there's no such section, it goes all the way around.
 4. The crowd sits in order, and equal values share a section, so shuffling the file can't move the
    flag.
 5. The same share is the same height everywhere in the bowl.

@@ -18,13 +18,21 @@ A summary goes to standard error. The example is a made-up match crowd, whose si
 | `--by COLUMN` | Seats the crowd by numbers (`12`, `$1,200.50`, `45%`) or dates (`2026-12-31`) |
 | `--stand TEST` | A column of yes/no, true/false or 1/0, or a comparison by `=`, `!=`, `<`, `<=`, `>` or `>=`, as in `"score >= 50"` |
 | `--from high` | Starts the wave at the armchairs, for something that's true of high values |
-| `--sections N` | At most N sections, up to 24. By default there are 2 to 12, by the size of the crowd |
+| `--sections N` | At most N sections, up to 24. By default there are 2 to 12, by the size of the crowd, and one more for a break near an end |
 | `--name COLUMN` | Where names come from, if the guess is wrong |
 | `--decimal-comma` | Reads `1.234,5` as a number |
 
 The railing is 50% and each post is 100%, at one scale all around. A missing answer is a coat, and
 counts toward no share. Over 1,000 rows, a figure stands for a group, and the picture says how many.
 It exits with 2 for a mistake in the options or the file, and 1 if the picture can't be written.
+
+## A break near either end
+If the wave would die in its first section, or would survive, an aisle may be added in that first
+section, or in the last that has answers. The place that's tried is the one between different values
+where those standing have their greatest lead, and of equals, the first that the wave meets. It gets
+an aisle if **at least five** stand before it (in the first section) or sit after it (in the last),
+and they're **at least four in five** of those in that piece who answered. The wave then dies just
+after the aisle, and no other aisle moves. With `--sections`, none is added.
 
 ## What's proved
 These hold for every input, in a run that finishes. That it never crashes is only tested.

@@ -1,4 +1,5 @@
 // Checks where the aisles go when the user leaves the number of sections to the program.
+import random
 import ./crowd { Row }
 import ./helpers { row, rows_of }
 import ./question { Answer }
@@ -122,5 +123,21 @@ test "an aisle is added just where a plain search puts one, and no other moves" 
     } else {
       expect rolled == even
     }
+  }
+}
+
+test "shuffling the file moves neither an added aisle nor the flag" (
+  first: Runs,
+  last: Runs,
+  start: wave.Start,
+  seed: Int,
+) {
+  var rng = random.new(seed)
+  for middle in Answer.all {
+    var rows = crowd_of(first, middle, last)
+    one = wave.roll(rows, start, none)
+    rng.shuffle(edit rows)
+    other = wave.roll(rows.sorted_by(each => each.key), start, none)
+    expect one.sections == other.sections and one.died_at()?.key == other.died_at()?.key
   }
 }

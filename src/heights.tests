@@ -82,6 +82,14 @@ test "the same share is the same height all the way around the bowl" {
   expect_true_heights(wave.roll(rows_of(pattern.repeat(24)), each(wave.Start.all), 24))
 }
 
+test "both sides of an added aisle are drawn as any other section is" {
+  (standing, start) = (each(6, 94), each(wave.Start.all))
+  (first, last) = if start is :low { ("Y", "n") } else { ("n", "Y") }
+  rolled = wave.roll(rows_of(first.repeat(standing) + last.repeat(100 - standing)), start, none)
+  expect rolled.sections.size == 8
+  expect_true_heights(rolled)
+}
+
 test "the railing is half as high as the posts, all the way around" {
   stadium = stadium_for(wave.roll(rows_of(each("YYYn", "Ynnn")), :low, 2))
   bottoms = strokes(stadium, ribbon.railing_color, "9")

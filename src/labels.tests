@@ -12,11 +12,35 @@ test "labels cover neither each other nor the flag, wherever the wave dies" {
       answer: if at / 2 == dead { :sits } else { :stands },
     })
 
-    rolled = wave.roll(rows, start, count)
-    plan = bowl.plan(rolled.sections.map(_ => 2), start)
-    placed = place_labels(rolled, plan)
-    for at, label in placed {
-      expect not (placed[..at] + ribbon.obstacles(rolled, plan)).any(area => area.overlaps(label))
-    }
+    expect_clear_labels(wave.roll(rows, start, count))
+  }
+}
+
+test "nor beside the narrow section that an added aisle makes" {
+  size = each(48, 100, 1000)
+  (start, prefix) = (each(wave.Start.all), each("", "2026-12-1"))
+  for standing in [5, size - 5] {
+    rows = List.filled_by(size, at => Row {
+      key: u64(at),
+      written: "{prefix}{at}",
+      name: "",
+      answer: if (if start is :low { at } else { size - 1 - at }) < standing {
+        :stands
+      } else {
+        :sits
+      },
+    })
+
+    rolled = wave.roll(rows, start, none)
+    expect rolled.sections.size == sections.usual_count(rows) + 1
+    expect_clear_labels(rolled)
+  }
+}
+
+fn expect_clear_labels(rolled: Wave) {
+  plan = bowl.plan(rolled.sections.map(section => section.to - section.from), rolled.start)
+  placed = place_labels(rolled, plan)
+  for at, label in placed {
+    expect not (placed[..at] + ribbon.obstacles(rolled, plan)).any(area => area.overlaps(label))
   }
 }

@@ -121,6 +121,14 @@ test "the name is tied to the loneliest, and to nobody else" (
   expect_name_tied_to_its_owner(wave.roll(named(sorted_rows(people)), start, count))
 }
 
+test "everyone is drawn in their own section on both sides of an added aisle" {
+  rolled =
+    wave.roll(rows_of(each("YYnYYY" + "n".repeat(94), "Y".repeat(94) + "nnnYnn")), :low, none)
+  expect rolled.sections.size == 8
+  expect_seated_in_order(rolled)
+  expect_name_tied_to_its_owner(rolled)
+}
+
 test "a packed stadium is in order too, and the name finds its owner" {
   rows = List.filled_by(1000, at => row(u8(at / 4), match at {
     0..=299 | 611 | 800..=999 => :stands

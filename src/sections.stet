@@ -111,6 +111,36 @@ pub fn move_aisle(take sections: List<Section>, rows: [Row], flop: Size) -> List
   sections
 }
 
+// A break near an end of the crowd has no aisle to move there. This parts section `end` in two if
+// it holds such a break.
+pub fn add_aisle(take sections: List<Section>, rows: [Row], end: Size) -> List<Section> {
+  proved require is_division_of(sections, rows)
+  require end < sections.size
+
+  Section { from, to, .. } = sections[end]
+  aisle = end_break(rows, sections[end]) else return sections
+  sections[end] = Section { from, to: aisle, tally: tally(rows[from..aisle]) }
+  sections.insert(end + 1, Section { from: aisle, to, tally: tally(rows[aisle..to]) })
+  sections
+}
+
+// Finds where a piece that goes against its section's share can be cut off: those who stand at the
+// start of a section that's below half, or those who sit at the end of one that isn't.
+fn end_break(rows: [Row], section: Section) -> Size? {
+  require section.to <= rows.size
+
+  at = try greatest_lead(rows, section.from, section.to, near: section.from)
+  (before, after) = (tally(rows[section.from..at]), tally(rows[at..section.to]))
+  (agreeing, answered) = if section.tally.is_below_half() {
+    (before.standing, before.answered())
+  } else {
+    (after.sitting, after.answered())
+  }
+
+  // Any fewer, and a few rows would decide a share.
+  if agreeing >= 5 and 5 * agreeing >= 4 * answered { at } else { none }
+}
+
 // Of equally good places, this takes the one that's closest to `near`.
 fn greatest_lead(rows: [Row], from: Size, to: Size, near: Size) -> Size? {
   require from < to <= rows.size

@@ -90,6 +90,8 @@ pub fn roll(take seated: List<Row>, start: Start, asked: sections.Count?) -> Wav
   var divided = sections.divide(rows, asked else sections.usual_count(rows))
   if first_below_half(divided) is some(at) and at > 0 {
     divided = sections.move_aisle(divided, rows, at)
+  } else if asked is none and end_section(divided) is some(end) {
+    divided = sections.add_aisle(divided, rows, end)
   }
 
   flop = first_below_half(divided)
@@ -121,6 +123,11 @@ spec fn sitting_in(rows: [Row]) -> Int { rows.count(row => row.answer is :sits) 
 
 fn first_below_half(divided: [Section]) -> Size? {
   divided.find_where(section => section.tally.is_below_half())
+}
+
+// Returns the section that the wave would die in, or else the last one that has answers.
+fn end_section(divided: [Section]) -> Size? {
+  first_below_half(divided) else divided.find_last_where(section => section.tally.answered() > 0)
 }
 
 // Returns the row whose value goes on the flag.
