@@ -54,6 +54,8 @@ These hold for every input, in a run that finishes. That it never crashes is onl
   values allow. If there are no more values than sections, each has its own. Otherwise each section
   in turn is as near to an equal share of the remaining rows as ties allow. Then just the aisle before
   the flop moves, to where those standing have their greatest lead. The default count is only tested.
+- **An aisle is added just when there's a break near an end,** by the limits above, and never with
+  `--sections`. The wave dies just after it, and every other section stays as it was.
 - **The wave dies in the first section where fewer than half of those who answered stand,** and
   survives if there's none. Moving the aisle doesn't change which section that is. The value on the
   flag is only tested.

@@ -1,5 +1,6 @@
 // Divides a crowd into sections, and counts who stands in each.
 import ./crowd { Row }
+import ./question { Answer }
 
 part proofs/sections
 
@@ -116,6 +117,15 @@ pub fn move_aisle(take sections: List<Section>, rows: [Row], flop: Size) -> List
 pub fn add_aisle(take sections: List<Section>, rows: [Row], end: Size) -> List<Section> {
   proved require is_division_of(sections, rows)
   require end < sections.size
+  claim is_division_of(result, rows)
+  claim if result.size == (old sections).size {
+    result == old sections and has_no_end_break(rows, result[end])
+  } else {
+    is_parted_at(result, old sections, end)
+      and is_end_break(rows, (old sections)[end], result[end].to)
+      and not result[end].tally.is_below_half()
+      and result[end + 1].tally.is_below_half()
+  }
 
   Section { from, to, .. } = sections[end]
   aisle = end_break(rows, sections[end]) else return sections
@@ -128,6 +138,11 @@ pub fn add_aisle(take sections: List<Section>, rows: [Row], end: Size) -> List<S
 // start of a section that's below half, or those who sit at the end of one that isn't.
 fn end_break(rows: [Row], section: Section) -> Size? {
   require section.to <= rows.size
+  proved require is_tally_of(section.tally, rows[section.from..section.to])
+  claim match result {
+    some(at) => is_end_break(rows, section, at)
+    none => has_no_end_break(rows, section)
+  }
 
   at = try greatest_lead(rows, section.from, section.to, near: section.from)
   (before, after) = (tally(rows[section.from..at]), tally(rows[at..section.to]))
@@ -146,6 +161,10 @@ fn greatest_lead(rows: [Row], from: Size, to: Size, near: Size) -> Size? {
   require from < to <= rows.size
   claim if result is some(at) { from < at < to and rows[at - 1].key != rows[at].key }
   claim if result is some(at) { has_greatest_lead(rows, from, at, to) }
+  claim if result is some(at) and near == from { is_new_lead(rows, from, at) }
+  claim if result is none {
+    every other in from + 1..to { not is_aisle(rows, other) }
+  }
 
   var best: Size? = none, best_score = (0, 0), lead = 0
   for at in from + 1..to {
@@ -154,6 +173,9 @@ fn greatest_lead(rows: [Row], from: Size, to: Size, near: Size) -> Size? {
       some(place) => from < place < at
         and best_score.0 == lead_in(rows[from..place])
         and has_greatest_lead(rows, from, place, at)
+        and if near == from {
+          best_score.1 == from - place and is_new_lead(rows, from, place)
+        }
       none => every other in from + 1..at { not is_aisle(rows, other) }
     }
 
@@ -212,6 +234,46 @@ pub spec fn differs_only_at(one: [Section], other: [Section], moved: Int) -> Boo
   one.size == other.size and every at in 0..one.size {
     (at == moved or one[at].from == other[at].from)
       and (at == moved - 1 or one[at].to == other[at].to)
+  }
+}
+
+// `parted` is `whole`, but with two sections in place of section `end`.
+pub spec fn is_parted_at(parted: [Section], whole: [Section], end: Int) -> Bool {
+  0 <= end < whole.size
+    and parted.size == whole.size + 1
+    and every at in 0..end { parted[at] == whole[at] }
+    and every at in end + 1..whole.size { parted[at + 1] == whole[at] }
+}
+
+// This is the first place in the section where those standing have their greatest lead, and the end
+// piece that it cuts off goes clearly against the section's share.
+pub spec fn is_end_break(rows: [Row], section: Section, aisle: Int) -> Bool {
+  has_greatest_lead(rows, section.from, aisle, section.to)
+    and is_aisle(rows, aisle)
+    and is_new_lead(rows, section.from, aisle)
+    and if lead_in(rows[section.from..section.to]) < 0 {
+      is_clear_piece(rows[section.from..aisle], :stands)
+    } else {
+      is_clear_piece(rows[aisle..section.to], :sits)
+    }
+}
+
+pub spec fn has_no_end_break(rows: [Row], section: Section) -> Bool {
+  every aisle in section.from + 1..section.to { not is_end_break(rows, section, aisle) }
+}
+
+// At least five gave this answer, and at least 80% of those who gave any.
+spec fn is_clear_piece(piece: [Row], answer: Answer) -> Bool {
+  standing = piece.count(row => row.answer is :stands)
+  sitting = piece.count(row => row.answer is :sits)
+  agreeing = if answer is :stands { standing } else { sitting }
+  agreeing >= 5 and 100 * agreeing >= 80 * (standing + sitting)
+}
+
+// Those standing are further ahead here than at any earlier aisle since `from`.
+spec fn is_new_lead(rows: [Row], from: Int, aisle: Int) -> Bool {
+  0 <= from < aisle <= rows.size and every other in from + 1..aisle {
+    if is_aisle(rows, other) { lead_in(rows[from..other]) < lead_in(rows[from..aisle]) }
   }
 }
 

@@ -21,6 +21,8 @@ pub data Wave {
 pub fn roll(take seated: List<Row>, start: Start, asked: sections.Count?) -> Wave {
   proved require crowd.is_rising(seated)
   spec section_count = asked else sections.usual_count(result.rows)
+  spec even = sections.divide(result.rows, section_count)
+  spec has_added_aisle = result.sections.size > even.size
   claim result.start == start
   claim result.rows == if start is :low { old seated } else { (old seated).reversed() }
   claim sections.is_division_of(result.sections, result.rows)
@@ -36,7 +38,7 @@ pub fn roll(take seated: List<Row>, start: Start, asked: sections.Count?) -> Wav
   }
 
   // There are no more sections than were asked for, and the crowd is never lumped into one.
-  claim result.sections.size <= section_count
+  claim result.sections.size <= (asked else section_count + 1)
   claim if section_count > 1 and sections.value_count(result.rows) > 1 { result.sections.size > 1 }
   claim if sections.value_count(result.rows) <= section_count {
     every section in result.sections {
@@ -44,14 +46,14 @@ pub fn roll(take seated: List<Row>, start: Start, asked: sections.Count?) -> Wav
     }
   }
 
-  // The sections are the even ones, and the wave dies where it would in those. Only the aisle
-  // before the flop has moved, to where those standing have their greatest lead.
-  claim sections.differs_only_at(
-    result.sections,
-    sections.divide(result.rows, section_count),
-    result.flop else 0,
-  )
-  claim result.flop == first_below_half(sections.divide(result.rows, section_count))
+  // Unless an aisle was added, the sections are the even ones, and the wave dies where it would in
+  // those. Only the aisle before the flop has moved, to where those standing have their greatest
+  // lead.
+  claim if not has_added_aisle {
+    sections.differs_only_at(result.sections, even, result.flop else 0)
+      and result.flop == first_below_half(even)
+  }
+
   claim if result.flop is some(at) and at > 0 {
     sections.has_greatest_lead(
       result.rows,
@@ -59,6 +61,22 @@ pub fn roll(take seated: List<Row>, start: Start, asked: sections.Count?) -> Wav
       result.sections[at].from,
       result.sections[at].to,
     )
+  }
+
+  // An aisle is only added at a break near an end. The wave dies just after it, and no other moves.
+  claim if has_added_aisle {
+    asked is none
+      and result.flop is some(at)
+      and is_end_section(even, at - 1)
+      and sections.is_parted_at(result.sections, even, at - 1)
+      and sections.is_end_break(result.rows, even[at - 1], result.sections[at].from)
+  }
+
+  // No such break is missed.
+  claim if asked is none and not has_added_aisle {
+    every at, section in even {
+      if is_end_section(even, at) { sections.has_no_end_break(result.rows, section) }
+    }
   }
 
   // The wave gets past every section where at least half stand, and no other.
@@ -97,6 +115,19 @@ pub fn roll(take seated: List<Row>, start: Start, asked: sections.Count?) -> Wav
   flop = first_below_half(divided)
   lonely = if flop is some(at) { loneliest(rows, divided[at].from) } else { none }
   Wave { start, rows, sections: divided, flop, loneliest: lonely }
+}
+
+// This is the first section and the wave dies in it, or it's the last with answers and the wave
+// survives.
+spec fn is_end_section(even: [Section], end: Int) -> Bool {
+  if not 0 <= end < even.size { return false }
+  if even[end].tally.standing < even[end].tally.sitting { return end == 0 }
+  every at, section in even {
+    section.tally.standing >= section.tally.sitting
+      and if at >= end {
+        (section.tally.standing + section.tally.sitting > 0) == (at == end)
+      }
+  }
 }
 
 spec fn comes_before(one: Row, other: Row, start: Start) -> Bool {
