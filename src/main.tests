@@ -125,6 +125,18 @@ test "but --sections adds no aisle for it, even if it asks for the usual number"
   })
 }
 
+test "the flag and the headline pass over the coats that begin the flop's section" with scenarios {
+  with_tool(() => {
+    file = file_of("Y".repeat(40) + "?".repeat(30) + "n".repeat(30))
+    expect summary_for(file, "--stand ok")
+      .starts_with("The wave dies at 71. In the section for 69 to 84, 0 of 14 stand")
+    svg = read_file("out.svg") else panic("it was saved")
+    words = ruler.elements_of(svg).filter(each => each.is_a("text")).map(text => text.words)
+    expect words[0] == "The wave dies at 71"
+    expect words[(words.find("died at") else panic("there's a flag")) + 1] == "71"
+  })
+}
+
 fn expect_refusal(arguments: Str, message: Str, input: [u8] = []) {
   expect run_command(arguments, input: input)
     == CommandResult { exit_code: 2, stderr: "wave: {message}\n" }
