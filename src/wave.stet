@@ -162,7 +162,23 @@ fn end_section(divided: [Section]) -> Size? {
 }
 
 // Returns the row whose value goes on the flag.
-pub fn Wave.died_at(self) -> read Row? { @rows[@sections[try @flop].from] }
+pub fn Wave.died_at(self) -> read Row? {
+  claim (result is none) == (@flop is none)
+
+  // In any wave from `roll`, it's someone in the flop's section who answered, and the wave met only
+  // coats there before them.
+  claim if sections.is_division_of(@sections, @rows)
+      and @flop is some(flop)
+      and @sections[flop].tally.is_below_half() {
+    any seat in @sections[flop].from..@sections[flop].to {
+      result == @rows[seat]
+        and @rows[seat].answer is not :missing
+        and every earlier in @sections[flop].from..seat { @rows[earlier].answer is :missing }
+    }
+  }
+
+  @rows[@sections[try @flop].from]
+}
 
 // Someone standing, with the number of people who sit between them and the one who stands before.
 data Stander { row: Size, gap: Int }
