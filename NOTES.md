@@ -5,13 +5,10 @@
   the benches (the lowest values). Something that's only true of high values would die at once, so
   `--from high` starts it at the armchairs.
 - **How exact is "the value at which the wave died"?** A share belongs to a section, so the flag
-  gives the first value that the wave meets in the first section below half. Even sections would
+  gives the first value with an answer in the first section below half. Even sections would
   put that up to a section away from a clean break, so the aisle before that section is moved to
   where those standing have their greatest lead. That makes the drop between those two sections look
   as sharp as it can. Away from the ends, a dip that leaves its section at half doesn't count.
-- **May the flag give a value where nobody answered?** It does if the flop's section begins with
-  coats. With yes up to 39, blanks to 69 and no from 70, it says 68. The alternative is the first
-  value in that section that has an answer.
 - **Is a row with no seating value a "missing answer"?** It has no place in the order, so it's a
   coat on a seat outside the stadium, and is counted apart.
 - **Can a word be compared with a number?** Under `=` and `!=` it simply differs, so that `block = 3`
@@ -38,6 +35,7 @@
 5. The same share is the same height everywhere in the bowl.
 6. The person who is named really stands beyond the flop, and nobody there is lonelier.
 7. Nothing that's in my file can break the picture, and the picture never replaces my file.
+8. The flag always gives a value at which somebody in the flop's section answered.
 
 ## Other rules
 - Exactly half keeps the wave alive. Once it's dead it stays a thread, even if the share recovers.

@@ -57,8 +57,9 @@ These hold for every input, in a run that finishes. That it never crashes is onl
 - **An aisle is added just when there's a break near an end,** by the limits above, and never with
   `--sections`. The wave dies just after it, and every other section stays as it was.
 - **The wave dies in the first section where fewer than half of those who answered stand,** and
-  survives if there's none. Moving the aisle doesn't change which section that is. The value on the
-  flag is only tested.
+  survives if there's none. Moving the aisle doesn't change which section that is.
+- **The flag's value is that of the first person in that section who answered.** Writing it on the
+  flag and in the headline is only tested.
 - **The loneliest is named** just when someone stands in the section of the flop or beyond. They're
   one of those people, and none of the others has more sitting between them and the nearest person
   standing. Breaking a tie is only tested.

@@ -177,7 +177,10 @@ pub fn Wave.died_at(self) -> read Row? {
     }
   }
 
-  @rows[@sections[try @flop].from]
+  section = @sections[try @flop]
+  coats = @rows[section.from..section.to].find_where(row => row.answer is not :missing)
+    else panic("someone sits in a section that's below half")
+  @rows[section.from + coats]
 }
 
 // Someone standing, with the number of people who sit between them and the one who stands before.
