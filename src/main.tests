@@ -168,6 +168,33 @@ test "each mistake is explained" with scenarios {
   })
 }
 
+test "a percentage is only compared with a percentage" with scenarios {
+  rates = "week,rate\n1,90%\n2,70%\n3,45%\n4,10%\n"
+  with_tool(() => {
+    for target in ["0.5", "50"] {
+      expect_refusal(
+        "- --by week --stand 'rate >= {target}' -o out.svg",
+        "line 2: expected the same unit as the test's \"{target}\" for rate, but found \"90%\"",
+        rates,
+      )
+    }
+
+    expect read_file("out.svg") is none
+    expect run_command("- --by week --stand 'rate >= 50%'", input: rates).stderr
+      .starts_with("The wave dies at 3.")
+  })
+}
+
+test "two currencies aren't seated in one order" with scenarios {
+  with_tool(() => {
+    expect_refusal(
+      "- --by spend --stand ok -o out.svg",
+      `line 5: expected the same unit as the earlier "$5" for spend, but found "¥600"`,
+      "spend,ok\n0,yes\n$5,yes\n6,yes\n¥600,no\n",
+    )
+  })
+}
+
 test "the picture is printed, or saved" with scenarios {
   with_tool(() => {
     printed = run_command("in.csv --by spend --stand back").stdout
