@@ -17,8 +17,6 @@
 - **Should a word that no row has be refused?** It isn't, so that `status != failed` can go all the
   way around. But then everyone sits for a typo, for quotes as in `region = "north"`, and for
   `a = 1 or a = 2`. The alternatives are a refusal, or a warning in the summary.
-- **Is `45%` 45 or 0.45?** It's 45, so `rate >= 50` suits a column of percentages, but `rate >= 0.5`
-  stands 45% up. Likewise $5 ties with ¥5. The alternative is to refuse units that don't match.
 - **Is a blank line a row, in a file of one column?** It isn't, though that's how a spreadsheet may
   write an empty cell there. The alternative is a coat for each, even at the end of the file.
 - **Should the file's order decide who is loneliest?** Equal values sit in that order, so with few
@@ -52,8 +50,9 @@
   `= N` or `= 0` doesn't, since it may be a code.
 - Even `=` and `!=` refuse a number with the other decimal mark, a date against anything else that
   has a digit, and a spreadsheet's error such as `#DIV/0!`, unless the test names that error.
-- Column names and words match in any case. Currency and percent signs are ignored, and numbers that
-  agree in their first 15 digits may tie.
+- Column names and words match in any case. Numbers that agree in their first 15 digits may tie.
+- Answers are compared with the test's number and not with each other, so `price > 6` takes both $7
+  and ¥5. A number with two currency signs, such as `$5€`, clashes with each of them alone.
 - A test names the longest column that it can, and any symbol but a comparison, such as `=>`, is
   refused. A word that begins with a symbol needs a space before it, as in `income = >50K`.
 - Names come from a column called "name", or one that ends in "name", or the first column if it isn't

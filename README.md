@@ -26,6 +26,12 @@ The railing is 50% and each post is 100%, at one scale all around. A missing ans
 counts toward no share. Over 1,000 rows, a figure stands for a group, and the picture says how many.
 It exits with 2 for a mistake in the options or the file, and 1 if the picture can't be written.
 
+## Units
+A percentage is never compared with a number that isn't one, nor one currency sign (`$`, `£`, `€`,
+`¥` or `₹`) with another, either in the test or among the seating values. So on percentages, write
+`"rate >= 50%"`. Zero goes with anything, and a bare number goes with any currency. The first cell
+that clashes stops the run, and the message gives its line and what it clashes with.
+
 ## A break near either end
 If the wave would die in its first section, or would survive, an aisle may be added in that first
 section, or in the last that has answers. The place that's tried is the one between different values
@@ -45,8 +51,8 @@ These hold for every input, in a run that finishes. That it never crashes is onl
 - **A missing answer isn't a no.** An answer is missing just when its cell is recognized as a missing
   mark that the test doesn't name. When the test is just a column, only a yes stands and only a no
   sits. Each seated row keeps the answer that it gave, and one that can't be read stops the run.
-  Reading the test, recognizing marks, words, numbers and dates, and the comparisons (even `= no`),
-  are only tested.
+  Reading the test, recognizing marks, words, numbers and dates, refusing unlike units, and the
+  comparisons (even `= no`), are only tested.
 - **The crowd is in order** of the values that were read, and equal values are never in different
   sections. The lowest of several sections gets benches, the highest gets armchairs, and none is
   barer than a lower one. That shuffling the file leaves the flag where it is, is only tested.

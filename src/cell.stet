@@ -9,8 +9,21 @@ pub table Kind | noun: Str {
   date         | "a date"
 }
 
-// Values of one kind compare by their keys, so 5 and $5.00 are equal.
-pub data Value { kind: Kind, key: u64 }
+const currency_signs: List<Char> = ['$', '£', '€', '¥', '₹']
+
+// The signs that a number is written with. `currencies` has a bit for each of `currency_signs`.
+pub data Unit { is_percentage: Bool, currencies: u8 }
+
+// Values of one kind compare by their keys, so 5 and $5.00 are equal. A date has no unit, and nor
+// has zero, which is the same in all of them.
+pub data Value { kind: Kind, key: u64, unit: Unit? = none }
+
+// A percentage only goes with a percentage, and a bare number goes with any currency.
+pub fn Value.clashes_with(self, other: Value) -> Bool {
+  (some(mine), some(theirs)) = (@unit, other.unit) else return false
+  mine.is_percentage != theirs.is_percentage
+    or (mine.currencies != 0 and theirs.currencies != 0 and mine.currencies != theirs.currencies)
+}
 
 const missing_marks: List<Text> = ["", "na", "n/a", "#n/a", "nan", "null", "?", "-"]
 const yes_words: List<Text> = ["yes", "y", "true", "t", "1", "1.0"]
@@ -43,7 +56,17 @@ pub fn value(text: Str, mark: DecimalMark) -> Value? {
   amount = try number(trimmed, mark)
 
   // Minus zero has bits of its own, but has to tie with zero.
-  Value { kind: :number, key: (if amount == 0.0 { 0.0 } else { amount }).ordered_bits() }
+  if amount == 0.0 { return Value { kind: :number, key: F64(0).ordered_bits() } }
+  Value { kind: :number, key: amount.ordered_bits(), unit: unit_of(trimmed) }
+}
+
+fn unit_of(text: Str) -> Unit {
+  var currencies: u8 = 0
+  for c in text.chars {
+    if currency_signs.find(c) is some(bit) { currencies |= 1 << bit }
+  }
+
+  Unit { is_percentage: text.has('%'), currencies }
 }
 
 // Says whether the text may be a value of this kind, even if it's in a form that `value` refuses.
@@ -54,7 +77,7 @@ pub fn could_be(text: Str, kind: Kind) -> Bool {
   }
 }
 
-fn is_unit(c: Char) -> Bool { c is '$' | '£' | '€' | '¥' | '₹' | '%' or c.is_space() }
+fn is_unit(c: Char) -> Bool { currency_signs.has(c) or c == '%' or c.is_space() }
 
 fn number(text: Str, mark: DecimalMark) -> F64? {
   // A minus may come before the currency or after it, as in -$5 and $-5.

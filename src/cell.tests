@@ -37,7 +37,7 @@ test "a cent is enough to tell amounts apart, however they're written" (
   mark: DecimalMark,
 ) {
   amount = value(money(cents, mark), mark) else panic("that's a value")
-  expect amount == Value { kind: :number, key: key("{cents}e-2") }
+  expect amount.kind is :number and amount.key == key("{cents}e-2")
   expect key("{cents - 1}e-2") < amount.key < key("{cents + 1}e-2")
 }
 

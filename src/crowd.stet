@@ -25,6 +25,9 @@ pub type Problem =
 
 data Columns { by: Size, question: question.Question, name: Size? }
 
+// The first seating value in some unit. Whatever clashes with a later one clashes with this too.
+data Sample { value: cell.Value, written: Text }
+
 // No row has a lower value than one before it.
 pub spec fn is_rising(rows: [Row]) -> Bool {
   every later in 0..rows.size {
@@ -71,7 +74,7 @@ fn read_rows(edit reader: csv.Reader, columns: Columns, mark: cell.DecimalMark) 
       and every at, row in result.rows { question.Question.ask.calls[at].result == row.answer }
   }
 
-  var rows = List<Row>(), unplaced = 0, kind: cell.Kind? = none
+  var rows = List<Row>(), unplaced = 0, kind: cell.Kind? = none, samples = List<Sample>()
   while reader.next() {
     invariant rows.size + unplaced == csv.Reader.next.calls.size
 
@@ -85,6 +88,14 @@ fn read_rows(edit reader: csv.Reader, columns: Columns, mark: cell.DecimalMark) 
       else fail bad_cell(reader, columns.by, kind?.noun else "a number or a date like 2026-12-31")
     if kind is some(first) and first != value.kind { fail bad_cell(reader, columns.by, first.noun) }
     kind = value.kind
+    if samples.first_where(sample => sample.value.clashes_with(value)) is some(earlier) {
+      fail bad_cell(reader, columns.by, "the same unit as the earlier \"{earlier.written}\"")
+    }
+
+    if samples.all(sample => sample.value.unit != value.unit) {
+      samples.push(Sample { value, written })
+    }
+
     answer = columns.question.ask(reader.row[columns.question.column]) catch e {
       fail bad_cell(reader, columns.question.column, e.expected)
     }

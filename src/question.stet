@@ -19,7 +19,7 @@ fn Operator.needs_order(self) -> Bool { @if_below != @if_above }
 
 type Check = is_yes | compare(Operator, Target)
 
-data Target { folded: Text, value: cell.Value? }
+data Target { typed: Text, folded: Text, value: cell.Value? }
 
 pub type Question { pub readonly column: Size, check: Check, mark: cell.DecimalMark }
 
@@ -64,7 +64,7 @@ fn read_target(text: Str, operator: Operator, mark: cell.DecimalMark) -> Target 
     fail BadQuestion.unreadable_target(text)
   }
 
-  Target { folded: cell.folded(text), value }
+  Target { typed: text, folded: cell.folded(text), value }
 }
 
 pub fn Question.ask(self, text: Str) -> Answer {
@@ -97,6 +97,10 @@ fn compare(text: Str, operator: Operator, target: Target, mark: cell.DecimalMark
   value = cell.value(text, mark)
   if target.value is some(wanted) {
     if value is some(found) and found.kind == wanted.kind {
+      if found.clashes_with(wanted) {
+        fail Unreadable { expected: "the same unit as the test's \"{target.typed}\"" }
+      }
+
       if found.key == wanted.key { return operator.if_equal }
       return if found.key < wanted.key { operator.if_below } else { operator.if_above }
     }

@@ -120,13 +120,16 @@ test "a number never differs from itself, however each side writes it" (
   spellings: List<Text> = [
     "{whole}.5",
     "{whole},50",
+    "{grouped}.50 €",
     "{grouped}.50 %",
+    "{whole},5%",
     "{grouped.replace(",", ".")},5 €",
   ]
   for target in spellings {
     for text in spellings {
       is_readable = cell.value(target, mark) is not none and cell.value(text, mark) is not none
-      expected: Answer? = if is_readable { :stands } else { none }
+      is_alike = target.ends_with("%") == text.ends_with("%")
+      expected: Answer? = if is_readable and is_alike { :stands } else { none }
       expect answer_to("score = {target}", text, mark) == expected
     }
   }

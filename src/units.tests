@@ -1,5 +1,4 @@
 // Tries numbers in every unit against each other, in the test and among the seating values.
-import ./cell
 import ./crowd { Problem, Request }
 import ./question { Answer }
 
@@ -88,4 +87,17 @@ test "any three units are seated together, or refused at the first that clashes"
 
 test "so is a longer file, with zeros in it" (first: Number, rest: List<Number>) {
   expect_seated_or_refused([first] + rest)
+}
+
+test "a unit is found wherever its sign is written, and a second sign isn't overlooked" {
+  (one, other) =
+    each(("%5", "5"), ("5 %", "5"), ("£-5", "5$"), ("$5%", "$5"), ("$5€", "$5"), ("$5€", "5€"))
+  expect problem_with("x,ok\n{one},yes\n{one},no\n") is none
+  expect problem_with("x,ok\n{one},yes\n{other},no\n") is some(:bad_cell(3, "x", _, _))
+}
+
+test "cells are compared with the test's number and not with each other, and only in the bowl" {
+  request = Request { by: "x", stand: "price > 6" }
+  expect crowd.read("x,price\n1,$7\n2,¥5\n,9%\n", request).rows.map(row => row.answer)
+    == [:stands, :sits]
 }
