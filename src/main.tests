@@ -137,6 +137,13 @@ test "the flag and the headline pass over the coats that begin the flop's sectio
   })
 }
 
+test "the summary ends by saying that no row has what the test names" with scenarios {
+  with_tool(() => {
+    expect summary_for("v,region\n1,north\n2,north\n3,south\n", "--stand 'region = nrth'")
+      .ends_with("\nNo row has \"nrth\" for region.\n")
+  })
+}
+
 fn expect_refusal(arguments: Str, message: Str, input: [u8] = []) {
   expect run_command(arguments, input: input)
     == CommandResult { exit_code: 2, stderr: "wave: {message}\n" }
