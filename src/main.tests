@@ -144,6 +144,46 @@ test "the summary ends by saying that no row has what the test names" with scena
   })
 }
 
+// Words mean the same just when they have the same `meaning`.
+table Word | written: Str | meaning: Int {
+  north    | "north"      | 1
+  shouted  | "NORTH"      | 1
+  typo     | "Nrth"       | 2
+  quoted   | `'north'`    | 3
+  yes      | "yes"        | 4
+  truth    | "TRUE"       | 4
+  no       | "no"         | 5
+  three    | "3"          | 6
+  price    | "$3.00"      | 6
+  code     | "3b"         | 7
+  mark     | "NA"         | 8
+}
+
+type Words = List<Word> where it.size <= 4
+
+test "it says so just when nobody in the bowl has it, in any spelling" (words: Words, named: Word)
+    with scenarios {
+  // The row with no value is in lost property, so what it has doesn't count.
+  var file = "v,Home Region\n0,south\n,{named.written}\n"
+  for at, word in words { file.add("{at + 1},{word.written}\n") }
+  is_absent = words.all(word => word.meaning != named.meaning)
+  note = "No row has \"{named.written}\" for Home Region."
+  with_tool(() => {
+    for symbol in ["=", "==", "!="] {
+      lines = summary_for(file, "--stand \"home region {symbol} {named.written}\"").lines()
+      expect lines.count(line => line.starts_with("No row has")) == if is_absent { 1 } else { 0 }
+      expect (lines.last() == note) == is_absent
+    }
+  })
+}
+
+test "it doesn't say so of any other kind of test" with scenarios {
+  stand = each("ok", "v < 0", "v <= 0", "v > 0", "v >= 0", "v > 9", "v >= 9", "v < 9", "v <= 9")
+  with_tool(() => {
+    expect not summary_for(file_of("nn"), "--stand '{stand}'").contains("No row has")
+  })
+}
+
 fn expect_refusal(arguments: Str, message: Str, input: [u8] = []) {
   expect run_command(arguments, input: input)
     == CommandResult { exit_code: 2, stderr: "wave: {message}\n" }
