@@ -14,9 +14,6 @@
 - **Can a word be compared with a number?** Under `=` and `!=` it simply differs, so that `block = 3`
   works in a column that also has `3b`. But then `unknown`, `3 kg` and `(3)` differ too, where `<`
   refuses them. The alternative is to refuse every word in such a column.
-- **Should a word that no row has be refused?** It isn't, so that `status != failed` can go all the
-  way around. But then everyone sits for a typo, for quotes as in `region = "north"`, and for
-  `a = 1 or a = 2`. The alternatives are a refusal, or a warning in the summary.
 - **Is a blank line a row, in a file of one column?** It isn't, though that's how a spreadsheet may
   write an empty cell there. The alternative is a coat for each, even at the end of the file.
 - **Should the file's order decide who is loneliest?** Equal values sit in that order, so with few
@@ -48,6 +45,9 @@
   seating value isn't read. A file in which no row has both a value and an answer is refused.
 - `= yes`, `= no`, `= true` and `= false` match every way to write that answer, and so does `!=`.
   `= N` or `= 0` doesn't, since it may be a code.
+- If the test is `=`, `==` or `!=` and no row in the bowl has what it names, the summary ends with a
+  line like `No row has "nrth" for region.`, with the value as typed and the column as the file
+  spells it. A match by meaning counts, and a row in lost property doesn't. It isn't a refusal.
 - Even `=` and `!=` refuse a number with the other decimal mark, a date against anything else that
   has a digit, and a spreadsheet's error such as `#DIV/0!`, unless the test names that error.
 - Column names and words match in any case. Numbers that agree in their first 15 digits may tie.

@@ -10,7 +10,8 @@ value, a thread carries on, and the loneliest person standing beyond the flop is
     out/wave examples/match.csv --by "ticket price" --stand "sang along = no" --from high -o quiet.svg
 
 Open the SVG in a browser, and hover over a spectator to see their row. Without `-o` it's printed.
-A summary goes to standard error. The example is a made-up match crowd, whose singing dies at £58.
+A summary goes to standard error, and says if no row has what `=` or `!=` names, as after a typo.
+The example is a made-up match crowd, whose singing dies at £58.
 
 | Option | |
 |-|-|

@@ -11,7 +11,10 @@ pub data Request { by: Text, stand: Text, name: Text? = none, mark: cell.Decimal
 pub data Row { key: u64, written: Text, name: Text, answer: Answer }
 
 // `unplaced` counts the rows that have no value to be seated by.
-pub data Crowd { rows: List<Row>, unplaced: Size }
+pub data Crowd { rows: List<Row>, unplaced: Size, absent: Absent? = none }
+
+// What the test names, if none of the seated rows has it. That's often a typo.
+pub data Absent { typed: Text, column: Text }
 
 pub type Problem =
   | no_rows
@@ -53,6 +56,11 @@ pub fn read(text: Str, request: Request) -> Crowd {
   var crowd = read_rows(edit reader, columns, request.mark)
   if crowd.rows.is_empty() and crowd.unplaced == 0 { fail Problem.no_rows }
   if crowd.rows.all(row => row.answer is :missing) { fail Problem.no_answers }
+  if columns.question.sought() is some(sought)
+      and crowd.rows.all(row => row.answer != sought.answer) {
+    crowd.absent = Absent { typed: sought.typed, column: reader.names[columns.question.column] }
+  }
+
   crowd.rows.sort_by(row => row.key)
   crowd
 }

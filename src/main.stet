@@ -129,7 +129,7 @@ fn run(options: Options) {
 
   request = request_of(options)
   out = options.out?.path()
-  crowd.Crowd { rows, unplaced } = {
+  crowd.Crowd { rows, unplaced, absent } = {
     bytes = read_input(options.file)
     check_output(out, options.file, bytes)
     read_crowd(bytes, request)
@@ -138,7 +138,7 @@ fn run(options: Options) {
   rolled = wave.roll(rows, options.from, options.sections)
   svg = picture.draw(rolled, unplaced, request)
   io.save_or_print(out, add => add(svg))
-  for line in story.summary(rolled, unplaced) { io.print_error(system.unquoted_line(line)) }
+  for line in story.summary(rolled, unplaced, absent) { io.print_error(system.unquoted_line(line)) }
 }
 
 fn main() -> u8 {

@@ -93,6 +93,15 @@ pub fn Question.ask(self, text: Str) -> Answer {
   if passes { :stands } else { :sits }
 }
 
+// What `=` or `!=` names, as it was typed, and the answer that a row gives if it has that.
+pub data Sought { typed: Text, answer: Answer }
+
+pub fn Question.sought(self) -> Sought? {
+  :compare(operator, target) = @check else return none
+  if operator.needs_order() { return none }
+  Sought { typed: target.typed, answer: if operator.if_equal { :stands } else { :sits } }
+}
+
 fn compare(text: Str, operator: Operator, target: Target, mark: cell.DecimalMark) -> Bool {
   value = cell.value(text, mark)
   if target.value is some(wanted) {

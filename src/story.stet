@@ -1,4 +1,5 @@
 // Puts what the wave did into words.
+import ./crowd
 import ./figures
 import ./sections { Section }
 import ./wave { Wave }
@@ -57,7 +58,7 @@ fn is_backward(rolled: Wave) -> Bool {
   rolled.flop == 0 and last.answered() > 0 and not last.is_below_half()
 }
 
-pub fn summary(rolled: Wave, unplaced: Size) -> List<Text> {
+pub fn summary(rolled: Wave, unplaced: Size, absent: crowd.Absent? = none) -> List<Text> {
   var lines: List<Text> = ["{headline(rolled)}. {evidence(rolled)}", census(rolled, unplaced)]
   if grouping(figures.group_size(rolled.rows.size + unplaced)) is some(note) { lines.push(note) }
   if rolled.loneliest is some(at) {
@@ -69,6 +70,10 @@ pub fn summary(rolled: Wave, unplaced: Size) -> List<Text> {
   if is_backward(rolled) {
     other = if rolled.start is :low { "high" } else { "low" }
     lines.push("The other end is on its feet: try --from {other}.")
+  }
+
+  if absent is some(named) {
+    lines.push("No row has \"{named.typed}\" for {named.column}.")
   }
 
   lines
