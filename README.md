@@ -81,7 +81,8 @@ The proofs stop before anything is drawn or put into words.
 ## What's checked on each run
 `-o` is refused if it's the input file, or holds the same bytes. A pipe doesn't say which file it
 comes from, so with a pipe or `-`, `-o` only replaces a file that's empty or begins like an SVG. It's
-proved that no file is written unless it has passed that check. The check itself is only tested.
+proved that no file is written unless it has passed that check, and that the check lets none of
+those files through, whatever its size. That it lets the others through is only tested.
 
 ## What's only tested
 Besides the jobs that are named above, all of the drawing. The tests read the finished SVG back, and

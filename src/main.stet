@@ -80,6 +80,32 @@ fn read_input(file: cli.FileOrDash?) -> List<u8> {
 
 // Fails if saving the picture could lose the CSV file, which held `bytes`.
 fn check_output(out: Path?, file: cli.FileOrDash?, bytes: [u8]) {
+  // Whatever its size, a file that's already there only passes if it isn't the input,
+  claim if succeeds and out is some(path) and file?.path() is some(source) {
+    io.is_same_file(source, path) returned false or any io.stat(examined) returned there {
+      examined == path and there?.kind is not some(:file)
+    }
+  }
+
+  // and doesn't hold the same bytes.
+  claim if succeeds and out is some(path) {
+    any io.read(from, _) returned held { from == path and held != bytes }
+      or any io.stat(examined) returned there {
+        examined == path and (there?.kind is not some(:file) or there?.size != bytes.size)
+      }
+  }
+
+  // With a pipe, it also has to be empty, or begin like a picture.
+  claim if succeeds and out is some(path) {
+    is_piped(file) returned false
+      or any io.read(from, _) returned held {
+        from == path and (held.starts_with("<svg") or held.starts_with("<?xml"))
+      }
+      or any io.stat(examined) returned there {
+        examined == path and (there?.kind is not some(:file) or (there?.size else 0) <= 0)
+      }
+  }
+
   target = out else return
   found = io.stat(target) else return
   if found.kind is not :file { return }
@@ -96,6 +122,12 @@ fn check_output(out: Path?, file: cli.FileOrDash?, bytes: [u8]) {
 }
 
 fn is_piped(file: cli.FileOrDash?) -> Bool {
+  // Only the example and a regular file aren't taken for a pipe.
+  claim if succeeds and not result and file is some(given) {
+    given.path() is some(path)
+      and any io.stat(examined) returned there { examined == path and there?.kind is some(:file) }
+  }
+
   named = file else return false
   source = named.path() else return true
   io.stat(source)?.kind is not some(:file)
@@ -118,6 +150,11 @@ fn read_crowd(bytes: [u8], request: crowd.Request) -> crowd.Crowd {
 }
 
 fn run(options: Options) {
+  // The output is checked against the file that was named, and all that was read from it.
+  claim before check_output(_, file, bytes) {
+    file == options.file and last read_input(file) returned input and bytes == input
+  }
+
   // The wave meets every row that was read, and the picture is of that wave and those coats.
   claim before wave.roll(seated, _, _) { last read_crowd returned read and seated == read.rows }
   claim before picture.draw(drawn, coats, _) {

@@ -288,6 +288,23 @@ test "whichever rows a pipe passes on, and in whatever order, their file is kept
   })
 }
 
+test "a file of any length is kept, however it arrives" with scenarios {
+  half = each(1, 30, 500, 5000)
+  var file = "v,ok\n"
+  for value in 1..=2 * half {
+    file.add("{value},{if value <= half { "yes" } else { "no" }}\n")
+  }
+
+  with_tool(() => {
+    scenarios.write_file("in.csv", file)
+    for (source, input) in [("in.csv", ""), ("-", file[..]), ("-", "v,ok\n1,yes\n")] {
+      result = run_command("{source} --by v --stand ok -o in.csv", input: input)
+      expect result.exit_code == 2 and result.stderr.starts_with("wave: --out would replace")
+      expect read_file("in.csv") == file
+    }
+  })
+}
+
 test "a picture or an empty file is replaced, wherever the crowd comes from" with scenarios {
   (source, had) = (each("-", "in.csv"), each("", "<svg></svg>\n", "<?xml version='1.0'?><svg/>"))
   with_tool(() => {

@@ -29,6 +29,17 @@ with open("large.csv", "w", newline="", encoding="utf-8") as file:
             expected["standing" if stands else "seated"] += 1
 
 command = [os.environ["PROGRAM"], "large.csv", "--by", "spend", "--stand", "came back"]
+
+# A large file is kept too, whether it's named or piped in.
+with open("large.csv", "rb") as file:
+    original = file.read()
+for source, piped in [("large.csv", b""), ("-", original), ("-", b"spend,came back\n1,yes\n")]:
+    arguments = [command[0], source, *command[2:], "-o", "large.csv"]
+    refused = subprocess.run(arguments, input=piped, stderr=subprocess.PIPE)
+    assert refused.returncode == 2 and b"would replace" in refused.stderr, refused.stderr
+    with open("large.csv", "rb") as file:
+        assert file.read() == original
+
 picture = tree.fromstring(subprocess.run(command, check=True, stdout=subprocess.PIPE).stdout)
 
 drawn = Counter()
