@@ -1,23 +1,7 @@
 # Notes
 
 ## Open questions about the spec
-- **Which end does the wave start from?** The spec orders the seats, but not the wave. It starts at
-  the benches (the lowest values). Something that's only true of high values would die at once, so
-  `--from high` starts it at the armchairs.
-- **How exact is "the value at which the wave died"?** A share belongs to a section, so the flag
-  gives the first value with an answer in the first section below half. Even sections would
-  put that up to a section away from a clean break, so the aisle before that section is moved to
-  where those standing have their greatest lead. That makes the drop between those two sections look
-  as sharp as it can. Away from the ends, a dip that leaves its section at half doesn't count.
-- **Is a row with no seating value a "missing answer"?** It has no place in the order, so it's a
-  coat on a seat outside the stadium, and is counted apart.
-- **Can a word be compared with a number?** Under `=` and `!=` it simply differs, so that `block = 3`
-  works in a column that also has `3b`. But then `unknown`, `3 kg` and `(3)` differ too, where `<`
-  refuses them. The alternative is to refuse every word in such a column.
-- **Is a blank line a row, in a file of one column?** It isn't, though that's how a spreadsheet may
-  write an empty cell there. The alternative is a coat for each, even at the end of the file.
-- **Should the file's order decide who is loneliest?** Equal values sit in that order, so with few
-  values, a shuffle can change the name. The alternative is to measure from value to value.
+None.
 
 ## Rules that must always hold
 1. Every row is counted once: standing, seated or as a coat, however large the file is. Each row in
@@ -33,14 +17,26 @@
 8. The flag always gives a value at which somebody in the flop's section answered.
 
 ## Other rules
+- The wave starts at the benches (the lowest values), unless `--from high` is given.
+- The aisle before the flop moves to where those standing have their greatest lead in the two
+  sections beside it, and of equals, to the nearest. Away from the ends, a dip that leaves its
+  section at half doesn't count.
+- A wave that dies just after opening sections of coats doesn't die in its first section, so that
+  aisle moves and none is added.
+- The flag and the headline give the first value in the flop's section at which somebody answered,
+  as the first such row spells it. The section's label still covers its coats.
 - Exactly half keeps the wave alive. Once it's dead it stays a thread, even if the share recovers.
 - A section where nobody answered has no share. The wave crosses it in gray.
 - Sections are as even as ties allow. If there are no more values than sections, each value has its
-  own, however few rows have it. Equal values sit in the file's order, from the benches.
+  own, however few rows have it. Equal values sit in the file's order, from the benches, even if
+  that decides who is loneliest.
 - The loneliest has the most people sitting between them and the nearest other person standing, in
   seating order. A tie goes to the most on both sides together, and then to the later seat.
 - A blank, `NA`, `N/A`, `#N/A`, `NaN`, `null`, `?` or `-` is missing, unless the test names it, as
-  `region = NA` does. A blank line isn't a row.
+  `region = NA` does. A blank line is never a row, even in a file of one column.
+- A row with no seating value goes to lost property, outside the stadium, and is counted apart.
+- Under `=` and `!=`, a word such as `3b`, `unknown` or `3 kg` just differs from 3. The other
+  comparisons refuse it.
 - Any other cell that can't be read stops the run, and its line is given. The answer of a row with no
   seating value isn't read. A file in which no row has both a value and an answer is refused.
 - `= yes`, `= no`, `= true` and `= false` match every way to write that answer, and so does `!=`.

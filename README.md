@@ -84,6 +84,9 @@ comes from, so with a pipe or `-`, `-o` only replaces a file that's empty or beg
 proved that no file is written unless it has passed that check, and that the check lets none of
 those files through, whatever its size. That it lets the others through is only tested.
 
+Only `-o` is checked. A shell's `>` or `>>` isn't, so `> in.csv` empties the file, and `>> in.csv`
+adds the picture to it.
+
 ## What's only tested
 Besides the jobs that are named above, all of the drawing. The tests read the finished SVG back, and
 measure it:
