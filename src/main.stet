@@ -155,6 +155,9 @@ fn run(options: Options) {
     file == options.file and last read_input(file) returned input and bytes == input
   }
 
+  // No aisle can be added to sections that the user asked for.
+  claim before wave.roll(_, _, asked) { asked == options.sections }
+
   // The wave meets every row that was read, and the picture is of that wave and those coats.
   claim before wave.roll(seated, _, _) { last read_crowd returned read and seated == read.rows }
   claim before picture.draw(drawn, coats, _) {
