@@ -4,17 +4,23 @@
 None.
 
 ## Rules that must always hold
-1. Every row is counted once: standing, seated or as a coat, however large the file is. Each row in
-   the bowl is in exactly one section, with or without an added aisle.
+1. Every row is counted once, in exactly one crowd: standing, seated or as a coat, however large the
+   file is. Each row in a bowl is in exactly one section, wherever the aisles come from. The picture,
+   the summary and the table agree.
 2. A missing answer is never taken for a "no", and a cell that can't be read is never guessed at.
 3. The wave dies in the first drawn section where fewer than half stand, and nowhere else. If
-   there's no such section, it goes all the way around.
+   there's no such section, it goes all the way around. A crowd with no sections has no wave.
 4. The crowd sits in order, and equal values share a section, so shuffling the file can't move the
    flag.
-5. The same share is the same height everywhere in the bowl.
+5. The same share is the same height everywhere in the bowl, and in every stadium.
 6. The person who is named really stands beyond the flop, and nobody there is lonelier.
 7. Nothing that's in my file can break the picture, and the picture never replaces my file.
 8. The flag always gives a value at which somebody in the flop's section answered.
+9. A crowd's sections, flag and loneliest are just what its rows would give alone. No other crowd can
+   move them.
+10. The user's own aisles never move, and none is added to them. A row whose value equals one is in
+    the higher band, whichever end the wave starts from.
+11. A refusal exits with 2, and gives no picture or table.
 
 ## Other rules
 - The wave starts at the benches (the lowest values), unless `--from high` is given.
@@ -52,6 +58,17 @@ None.
 - A test names the longest column that it can, and any symbol but a comparison, such as `=>`, is
   refused. A word that begins with a symbol needs a space before it, as in `income = >50K`.
 - Names come from a column called "name", or one that ends in "name", or the first column if it isn't
-  being measured. Otherwise a row is named by its line. A tag shows up to 40 letters.
+  being measured. The column of `--each` is passed over, unless `--name` gives it. Otherwise a row is
+  named by its line in the whole file. A tag shows up to 40 letters.
 - Percentages are rounded down, so 49.9% never reads as 50%.
 - A group has one answer and one section, and is 2, 5, 10, 20… rows. The loneliest is never grouped.
+- A cell that says `(blank)` is in one crowd with the blank cells. No other missing mark is.
+- `7` and `007` are two crowds, and `007` comes first. Only 0 to 9 are digits, so `-1` and `1.5` are
+  words. An accent only decides the order of names that are otherwise the same.
+- A row in lost property belongs to its crowd: it can give the spelling, and it counts toward the
+  size of the largest crowd and toward the limit of 12.
+- An aisle loses its outer spaces, follows `--decimal-comma`, and can't be a missing mark. It's
+  compared with every seating value in the file, even one whose row has no answer.
+- A band that has only coats is a section, unless its whole crowd has no answers.
+- The table gives names as the file has them, even one that a spreadsheet would take for a formula.
+  If the picture can't be saved, no table is printed.
