@@ -5,6 +5,7 @@ import io
 import system
 import ./crowd
 import ./picture
+import ./scoresheet
 import ./sections
 import ./story
 import ./wave
@@ -24,6 +25,7 @@ data Options {
   name: Text?,                // the column that names people
   from: wave.Start = :low,    // the end that the wave starts from
   sections: sections.Count?,  // divide the crowd into at most this many sections
+  table: Bool,                // print each section's counts as CSV, in place of the picture
   decimal_comma: Bool,        // read 1.234,5 as a number
   example: Bool,              // use a made-up match crowd in place of FILE
 }
@@ -39,6 +41,8 @@ Options is cli.Cli {
 
 // A mistake in the command line or the file, in words for the user.
 type Refusal { message: Text }
+
+type LostTable { reason: io.Error }
 
 fn request_of(options: Options) -> crowd.Request {
   if options.example == (options.file is not none) {
@@ -176,8 +180,16 @@ fn run(options: Options) {
   }
 
   rolled = wave.roll(rows, options.from, options.sections)
-  svg = picture.draw(rolled, unplaced, request)
-  io.save_or_print(out, add => add(svg))
+  if out is not none or not options.table {
+    svg = picture.draw(rolled, unplaced, request)
+    io.save_or_print(out, add => add(svg))
+  }
+
+  if options.table {
+    sheet = scoresheet.write(rolled, unplaced)
+    io.with_stdout(add => add(sheet)) catch reason { fail LostTable { reason } }
+  }
+
   for line in story.summary(rolled, unplaced, absent) { io.print_error(system.unquoted_line(line)) }
 }
 
@@ -187,6 +199,7 @@ fn main() -> u8 {
     return match e {
       Refusal(refusal) => io.report(2, "wave: {system.unquoted_line(refusal.message)}")
       io.Error(reason) => io.report(1, "wave: couldn't write the picture: {reason}")
+      LostTable(lost) => io.report(1, "wave: couldn't write the table: {lost.reason}")
     }
   }
 

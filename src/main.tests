@@ -252,6 +252,32 @@ test "the picture is printed, or saved" with scenarios {
   })
 }
 
+test "the table is printed in place of the picture, which can still be saved" with scenarios {
+  with_tool(() => {
+    arguments = "in.csv --by spend --stand back --sections 2"
+    drawn = run_command(arguments)
+    expected = CommandResult {
+      exit_code: 0,
+      stdout: "crowd,section,standing,seated,coats,wave\n"
+        + ",1 to 3,2,0,1,alive\n,4 to 8,1,4,0,dies\n,,0,0,1,\n",
+      stderr: drawn.stderr,
+    }
+
+    expect run_command("{arguments} --table") == expected
+    expect run_command("{arguments} --table -o out.svg") == expected
+    expect read_file("out.svg") == drawn.stdout
+  })
+}
+
+test "there's no table if the picture is refused, or can't be saved" with scenarios {
+  with_tool(() => {
+    arguments = "in.csv --by spend --stand back --table"
+    expect_refusal("{arguments} -o in.csv", "--out would replace the CSV file")
+    result = run_command("{arguments} -o nowhere/out.svg")
+    expect result.exit_code == 1 and result.stdout == ""
+  })
+}
+
 test "the picture never replaces the file" with scenarios {
   with_tool(() => {
     expect_refusal("in.csv --by spend --stand back -o ./in.csv", "--out would replace the CSV file")
