@@ -11,7 +11,7 @@ pub data Request { by: Text, stand: Text, name: Text? = none, mark: cell.Decimal
 pub data Row { key: u64, written: Text, name: Text, answer: Answer }
 
 // `unplaced` counts the rows that have no value to be seated by.
-pub data Crowd { rows: List<Row>, unplaced: Size, absent: Absent? = none }
+pub data Crowd { rows: List<Row>, unplaced: Size, samples: List<Sample>, absent: Absent? = none }
 
 // What the test names, if none of the seated rows has it. That's often a typo.
 pub data Absent { typed: Text, column: Text }
@@ -29,7 +29,7 @@ pub type Problem =
 data Columns { by: Size, question: question.Question, name: Size? }
 
 // The first seating value in some unit. Whatever clashes with a later one clashes with this too.
-data Sample { value: cell.Value, written: Text }
+pub data Sample { value: cell.Value, written: Text }
 
 // No row has a lower value than one before it.
 pub spec fn is_rising(rows: [Row]) -> Bool {
@@ -111,7 +111,7 @@ fn read_rows(edit reader: csv.Reader, columns: Columns, mark: cell.DecimalMark) 
     rows.push(Row { key: value.key, written, name: name_of(reader, columns.name), answer })
   }
 
-  Crowd { rows, unplaced }
+  Crowd { rows, unplaced, samples }
 }
 
 fn bad_cell(reader: csv.Reader, column: Size, expected: Str) -> Problem {

@@ -173,7 +173,7 @@ fn run(options: Options) {
 
   request = request_of(options)
   out = options.out?.path()
-  crowd.Crowd { rows, unplaced, absent } = {
+  crowd.Crowd { rows, unplaced, absent, .. } = {
     bytes = read_input(options.file)
     check_output(out, options.file, bytes)
     read_crowd(bytes, request)

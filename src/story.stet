@@ -1,12 +1,14 @@
 // Puts what the wave did into words.
+import ./bands
 import ./crowd
 import ./figures
 import ./sections { Section }
 import ./wave { Wave }
 
-// Returns the section's lowest and highest values, whichever way the wave goes.
+// Returns the section's band, or else its lowest and highest values, whichever way the wave goes.
 pub fn range(rolled: Wave, section: Section, dash: Str = " to ") -> Text {
   (first, last) = (rolled.rows[section.from], rolled.rows[section.to - 1])
+  if not rolled.aisles.is_empty() { return bands.name(rolled.aisles, first) }
   if first.key == last.key { return first.written }
   (low, high) = if first.key < last.key { (first, last) } else { (last, first) }
   "{low.written}{dash}{high.written}"

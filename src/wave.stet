@@ -1,4 +1,5 @@
 // Sends the wave around the crowd, and finds where it dies and who is left standing.
+import ./bands { Aisle }
 import ./crowd { Row }
 import ./sections { Section }
 
@@ -8,13 +9,14 @@ part proofs/wave
 pub type Start = low | high
 
 // The rows and the sections are in the order that the wave meets them. `flop` is the section where
-// it dies, and `loneliest` is a row.
+// it dies, and `loneliest` is a row. `aisles` is empty unless the user set them.
 pub data Wave {
   start: Start,
   rows: List<Row>,
   sections: List<Section>,
   flop: Size?,
   loneliest: Size?,
+  aisles: List<Aisle> = [],
 }
 
 // `asked` is the number of sections that the user asked for, if any.
@@ -112,6 +114,17 @@ pub fn roll(take seated: List<Row>, start: Start, asked: sections.Count?) -> Wav
     divided = sections.add_aisle(divided, rows, end)
   }
 
+  send(start, rows, divided)
+}
+
+// Like `roll`, but the sections are the bands between the user's own aisles.
+pub fn roll_in_bands(take seated: List<Row>, start: Start, aisles: [Aisle]) -> Wave {
+  rows = if start is :low { seated } else { seated.reversed() }
+  divided = bands.divide(rows, aisles)
+  Wave { ..send(start, rows, divided), aisles }
+}
+
+fn send(start: Start, take rows: List<Row>, take divided: List<Section>) -> Wave {
   flop = first_below_half(divided)
   lonely = if flop is some(at) { loneliest(rows, divided[at].from) } else { none }
   Wave { start, rows, sections: divided, flop, loneliest: lonely }
