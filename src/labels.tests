@@ -1,3 +1,5 @@
+import ./bands
+import ./cell
 import ./crowd { Row }
 import ./sections
 
@@ -34,6 +36,21 @@ test "nor beside the narrow section that an added aisle makes" {
     rolled = wave.roll(rows, start, none)
     expect rolled.sections.size == sections.usual_count(rows) + 1
     expect_clear_labels(rolled)
+  }
+}
+
+test "nor with the longer names of the user's bands" {
+  (count, start) = (each(2, 7, 12, 24), each(wave.Start.all))
+  days = List.filled_by(count, at => "2026-12-{(at + 1).zero_pad(2)}")
+  for dead in 0..=count {
+    rows = List.filled_by(count, at => Row {
+      key: cell.value(days[at], :point)?.key else panic("it's a date"),
+      written: days[at],
+      name: "",
+      answer: if at == dead { :sits } else { :stands },
+    })
+
+    expect_clear_labels(wave.roll_in_bands(rows, start, bands.read(days[1..], :point)))
   }
 }
 

@@ -3,6 +3,8 @@ import cli
 import csv
 import io
 import system
+import ./bands
+import ./cell
 import ./crowd
 import ./picture
 import ./scoresheet
@@ -25,6 +27,7 @@ data Options {
   name: Text?,                // the column that names people
   from: wave.Start = :low,    // the end that the wave starts from
   sections: sections.Count?,  // divide the crowd into at most this many sections
+  aisles: List<cli.AnyText>,  // start a band at this value, up to 23 times
   table: Bool,                // print each section's counts as CSV, in place of the picture
   decimal_comma: Bool,        // read 1.234,5 as a number
   example: Bool,              // use a made-up match crowd in place of FILE
@@ -36,7 +39,8 @@ Options is cli.Cli {
   stand as "--stand TEST",
   out as "-o --out",
   name as "--name COLUMN",
-  from as "--from"
+  from as "--from",
+  aisles as "--aisle VALUE"
 }
 
 // A mistake in the command line or the file, in words for the user.
@@ -74,6 +78,28 @@ fn explain(problem: crowd.Problem) -> Text {
     :unreadable_target(target) => "--stand needs a number or a date in place of \"{target}\""
     :bad_cell(line, column, found, expected) =>
       "line {line}: expected {expected} for {column}, but found \"{found}\""
+  }
+}
+
+fn aisles_of(options: Options, mark: cell.DecimalMark) -> List<bands.Aisle> {
+  if options.sections is not none and not options.aisles.is_empty() {
+    fail Refusal { message: "give either --aisle or --sections, and not both" }
+  }
+
+  bands.read(options.aisles.map(aisle => aisle.text()), mark) catch e { fail refuse_aisle(e) }
+}
+
+fn refuse_aisle(problem: bands.Problem) -> Refusal {
+  Refusal {
+    message: match problem {
+      :too_many(count) => "--aisle can be given {bands.max_aisles} times, and not {count}"
+      :unreadable(aisle) => "--aisle needs a number or a date in place of \"{aisle}\""
+      :repeated(aisle, earlier) => "--aisle \"{aisle}\" equals --aisle \"{earlier}\""
+      :unlike_aisle(aisle, earlier) =>
+        "--aisle \"{aisle}\" can't be compared with --aisle \"{earlier}\""
+      :unlike_value(aisle, value) =>
+        "--aisle \"{aisle}\" can't be compared with the seating value \"{value}\""
+    },
   }
 }
 
@@ -172,14 +198,21 @@ fn run(options: Options) {
   }
 
   request = request_of(options)
+  aisles = aisles_of(options, request.mark)
   out = options.out?.path()
-  crowd.Crowd { rows, unplaced, absent, .. } = {
+  crowd.Crowd { rows, unplaced, samples, absent } = {
     bytes = read_input(options.file)
     check_output(out, options.file, bytes)
     read_crowd(bytes, request)
   }
 
-  rolled = wave.roll(rows, options.from, options.sections)
+  bands.check(aisles, samples) catch e { fail refuse_aisle(e) }
+  rolled = if aisles.is_empty() {
+    wave.roll(rows, options.from, options.sections)
+  } else {
+    wave.roll_in_bands(rows, options.from, aisles)
+  }
+
   if out is not none or not options.table {
     svg = picture.draw(rolled, unplaced, request)
     io.save_or_print(out, add => add(svg))

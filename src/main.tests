@@ -278,6 +278,68 @@ test "there's no table if the picture is refused, or can't be saved" with scenar
   })
 }
 
+test "the user's aisles make the bands, with a row on an aisle in the higher one" with scenarios {
+  file = "day,ok\n2026-01-15,yes\n2026-02-01,no\n2026-02-20,no\n2026-02-28,\n2026-03-01,yes\n"
+    + "2026-03-09,no\n,no\n"
+  with_tool(() => {
+    aisles = "--aisle 2026-02-01 --aisle 2026-03-01"
+    result = run_command("- --by day --stand ok --from high {aisles} --table -o o", input: file)
+    expect result.exit_code == 0 and result.stdout == """
+      crowd,section,standing,seated,coats,wave
+      ,2026-03-01 and up,1,1,0,alive
+      ,2026-02-01 to under 2026-03-01,0,2,1,dies
+      ,under 2026-02-01,1,0,0,dead
+      ,,0,0,1,
+
+      """
+    expect result.stderr.starts_with(
+      "The wave dies at 2026-02-20. In the section for 2026-02-01 to under 2026-03-01, 0 of 2 stand"
+    )
+
+    svg = read_file("o") else panic("it was saved")
+    for label in ["2026-03-01 and up", "2026-02-01 to under 2026-03-01", "under 2026-02-01"] {
+      expect svg.contains(">{label}</text>")
+    }
+  })
+}
+
+test "the user's aisles don't move to a clean break, and none is added at one" with scenarios {
+  with_tool(() => {
+    expect summary_for(file_of("Y".repeat(55) + "n".repeat(45)), "--stand ok --aisle 50")
+      .starts_with("The wave dies at 50. In the section for 50 and up, 6 of 51 stand")
+    expect summary_for(file_of("Y".repeat(6) + "n".repeat(94)), "--stand ok --aisle 50")
+      .starts_with("The wave dies at 1. In the section for under 50, 6 of 49 stand")
+    expect summary_for(file_of("Y".repeat(94) + "n".repeat(6)), "--stand ok --aisle 50")
+      .starts_with("The wave goes all the way around.")
+  })
+}
+
+test "an aisle can be negative, and follows --decimal-comma" with scenarios {
+  with_tool(() => {
+    expect summary_for("v;ok\n-3;yes\n-2,5;no\n", "--stand ok --decimal-comma --aisle '-€2,5'")
+      .starts_with("The wave dies at -2,5. In the section for -€2,5 and up, 0 of 1 stand")
+  })
+}
+
+test "each mistake in an aisle is explained" with scenarios {
+  file = "discount,ok\n5%,yes\n20%,yes\n30%,no\n"
+  with_tool(() => {
+    for (aisles, message) in [
+      ("--aisle lots", `--aisle needs a number or a date in place of "lots"`),
+      ("--aisle 10% --aisle 10.0%", `--aisle "10.0%" equals --aisle "10%"`),
+      ("--aisle 10% --aisle 0.25", `--aisle "0.25" can't be compared with --aisle "10%"`),
+      ("--aisle 0.25", `--aisle "0.25" can't be compared with the seating value "5%"`),
+      ("--aisle 10% --sections 2", "give either --aisle or --sections, and not both"),
+    ] {
+      expect_refusal("- --by discount --stand ok --table -o out.svg {aisles}", message, file)
+    }
+
+    many = List.filled_by(24, at => "--aisle {at}").join(" ")
+    expect_refusal("--example {many}", "--aisle can be given 23 times, and not 24")
+    expect read_file("out.svg") is none
+  })
+}
+
 test "the picture never replaces the file" with scenarios {
   with_tool(() => {
     expect_refusal("in.csv --by spend --stand back -o ./in.csv", "--out would replace the CSV file")
