@@ -3,15 +3,32 @@ import csv
 import unicode
 import ./cell
 import ./question { Answer }
+import ./roster { Roster }
 
-// What the user asked for. `by` and `name` are columns, and `stand` is a question.
-pub data Request { by: Text, stand: Text, name: Text? = none, mark: cell.DecimalMark = :point }
+pub const max_crowds = 12
 
-// `key` orders the rows, and `written` is the same value as the file spells it.
-pub data Row { key: u64, written: Text, name: Text, answer: Answer }
+// What the user asked for. `by`, `name` and `each` are columns, and `stand` is a question.
+pub data Request {
+  by: Text,
+  stand: Text,
+  name: Text? = none,
+  mark: cell.DecimalMark = :point,
+  each: Text? = none,
+}
 
-// `unplaced` counts the rows that have no value to be seated by.
-pub data Crowd { rows: List<Row>, unplaced: Size, samples: List<Sample>, absent: Absent? = none }
+// `key` orders the rows, and `written` is the same value as the file spells it. With --each,
+// `crowd` is the number of the row's crowd.
+pub data Row { key: u64, written: Text, name: Text, answer: Answer, crowd: u32 = 0 }
+
+// The whole file. `unplaced` counts the rows that have no value to be seated by, and `entries`
+// lists the crowds by number, or is empty without --each.
+pub data Crowd {
+  rows: List<Row>,
+  unplaced: Size,
+  entries: List<roster.Entry>,
+  samples: List<Sample>,
+  absent: Absent? = none,
+}
 
 // What the test names, if none of the seated rows has it. That's often a typo.
 pub data Absent { typed: Text, column: Text }
@@ -19,6 +36,7 @@ pub data Absent { typed: Text, column: Text }
 pub type Problem =
   | no_rows
   | no_answers
+  | too_many_crowds(count: Size, column: Text)
   | unknown_column(wanted: Text, names: List<Text>)
   | no_column
   | unknown_symbol(Text)
@@ -26,7 +44,7 @@ pub type Problem =
   | unreadable_target(Text)
   | bad_cell(line: Int, column: Text, found: Text, expected: Text)
 
-data Columns { by: Size, question: question.Question, name: Size? }
+data Columns { by: Size, question: question.Question, name: Size?, each: Size? }
 
 // The first seating value in some unit. Whatever clashes with a later one clashes with this too.
 pub data Sample { value: cell.Value, written: Text }
@@ -56,6 +74,10 @@ pub fn read(text: Str, request: Request) -> Crowd {
   var crowd = read_rows(edit reader, columns, request.mark)
   if crowd.rows.is_empty() and crowd.unplaced == 0 { fail Problem.no_rows }
   if crowd.rows.all(row => row.answer is :missing) { fail Problem.no_answers }
+  if columns.each is some(column) and crowd.entries.size > max_crowds {
+    fail Problem.too_many_crowds(crowd.entries.size, reader.names[column])
+  }
+
   if columns.question.sought() is some(sought)
       and crowd.rows.all(row => row.answer != sought.answer) {
     crowd.absent = Absent { typed: sought.typed, column: reader.names[columns.question.column] }
@@ -83,11 +105,14 @@ fn read_rows(edit reader: csv.Reader, columns: Columns, mark: cell.DecimalMark) 
   }
 
   var rows = List<Row>(), unplaced = 0, kind: cell.Kind? = none, samples = List<Sample>()
+  var crowds = Roster.new()
   while reader.next() {
     invariant rows.size + unplaced == csv.Reader.next.calls.size
 
     written = unicode.trim(reader.row[columns.by])
-    if cell.is_missing(written) {
+    is_unplaced = cell.is_missing(written)
+    number = if columns.each is some(at) { crowds.enroll(reader.row[at], is_unplaced) } else { 0 }
+    if is_unplaced {
       unplaced += 1
       continue
     }
@@ -108,10 +133,11 @@ fn read_rows(edit reader: csv.Reader, columns: Columns, mark: cell.DecimalMark) 
       fail bad_cell(reader, columns.question.column, e.expected)
     }
 
-    rows.push(Row { key: value.key, written, name: name_of(reader, columns.name), answer })
+    name = name_of(reader, columns.name)
+    rows.push(Row { key: value.key, written, name, answer, crowd: u32(number) })
   }
 
-  Crowd { rows, unplaced, samples }
+  Crowd { rows, unplaced, entries: crowds.entries, samples }
 }
 
 fn bad_cell(reader: csv.Reader, column: Size, expected: Str) -> Problem {
@@ -130,14 +156,18 @@ fn find_columns(names: [Text], request: Request) -> Columns {
     }
   }
 
+  each: Size? = if request.each is some(wanted) { find_column(names, wanted) } else { none }
   if request.name is some(wanted) {
-    return Columns { by, question: asked, name: find_column(names, wanted) }
+    return Columns { by, question: asked, name: find_column(names, wanted), each }
   }
 
+  // The column of crowds is left unnamed here, so that it can't be picked.
+  others: List<Text> = List.filled_by(names.size, at => if each == at { "" } else { names[at] })
+
   // The first column of a table usually says who a row is, unless it's one of the measurements.
-  first: Size? = if by == 0 or asked.column == 0 { none } else { 0 }
-  name = question.find_column(names, "name") else names.find_where(is_a_name) else first
-  Columns { by, question: asked, name }
+  first: Size? = if by == 0 or asked.column == 0 or each == 0 { none } else { 0 }
+  name = question.find_column(others, "name") else others.find_where(is_a_name) else first
+  Columns { by, question: asked, name, each }
 }
 
 // Accepts "Full name" and "user_name", but not "tournament".

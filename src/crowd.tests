@@ -42,6 +42,33 @@ test "a row is named by the best column there is" {
   expect names("name,spend,back\n,1,yes\n") == ["line 2"]
 }
 
+test "the column of crowds is never guessed to hold names, though it can be asked for" {
+  column = each("name", "Plan name", "plan")
+  request = Request { ..by_spend, each: column }
+  expect names("{column},spend,back\npro,1,yes\n", request) == ["line 2"]
+  expect names("{column},surname,spend,back\npro,Lee,1,yes\n", request) == ["Lee"]
+  expect names("id,{column},spend,back\n7,pro,1,yes\n", request) == ["7"]
+  expect names("{column},spend,back\npro,1,yes\n", Request { ..request, name: column }) == ["pro"]
+}
+
+const by_plan = Request { by: "spend", stand: "back", each: "plan" }
+
+fn with_crowds(count: Size) -> Text {
+  "Plan,spend,back\n,1,yes\n" + List.filled_by(count - 1, at => "p{at},,\nP{at},,\n").join("")
+}
+
+test "more than 12 crowds are refused, and all of them are counted" {
+  expect read(with_crowds(12), by_plan).entries.size == 12
+  expect read(with_crowds(13), by_plan) fails Problem.too_many_crowds(13, "Plan")
+  expect read(with_crowds(300), by_plan) fails Problem.too_many_crowds(300, "Plan")
+}
+
+test "a file of several crowds is checked as a whole" {
+  expect read("plan,spend,back\na,$1,yes\nb,£2,no\n", by_plan) fails Problem.bad_cell(3, _, _, _)
+  expect read("plan,spend,back\na,1,\nb,,no\n", by_plan) fails Problem.no_answers
+  expect read("spend,back\n1,yes\n", by_plan) fails Problem.unknown_column("plan", _)
+}
+
 test "a cell that can't be read is refused, with its line" {
   expect read("spend,back\n1,yes\nlots,no\n", by_spend) fails Problem.bad_cell(
     3,

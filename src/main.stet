@@ -71,6 +71,8 @@ fn explain(problem: crowd.Problem) -> Text {
   match problem {
     :no_rows => "the file has no rows"
     :no_answers => "no row has both a value to be seated by and an answer"
+    :too_many_crowds(count, column) =>
+      "{column} makes {count.with_commas()} crowds, and --each can show {crowd.max_crowds}"
     :unknown_column(wanted, names) => "no column is called \"{wanted}\". There's {names.join(", ")}"
     :no_column => "--stand needs to begin with a column, as in \"score >= 50\""
     :unknown_symbol(symbol) => "--stand compares by =, !=, <, <=, > or >=, and not by \"{symbol}\""
@@ -200,7 +202,7 @@ fn run(options: Options) {
   request = request_of(options)
   aisles = aisles_of(options, request.mark)
   out = options.out?.path()
-  crowd.Crowd { rows, unplaced, samples, absent } = {
+  crowd.Crowd { rows, unplaced, samples, absent, .. } = {
     bytes = read_input(options.file)
     check_output(out, options.file, bytes)
     read_crowd(bytes, request)
