@@ -1,3 +1,5 @@
+import ./helpers { by_plan }
+
 const by_spend = Request { by: "spend", stand: "back" }
 
 fn names(text: Str, request: Request = by_spend) -> List<Text> {
@@ -50,8 +52,6 @@ test "the column of crowds is never guessed to hold names, though it can be aske
   expect names("id,{column},spend,back\n7,pro,1,yes\n", request) == ["7"]
   expect names("{column},spend,back\npro,1,yes\n", Request { ..request, name: column }) == ["pro"]
 }
-
-const by_plan = Request { by: "spend", stand: "back", each: "plan" }
 
 fn with_crowds(count: Size) -> Text {
   "Plan,spend,back\n,1,yes\n" + List.filled_by(count - 1, at => "p{at},,\nP{at},,\n").join("")

@@ -1,5 +1,7 @@
 import ./crowd { Row }
+import ./outcome { Outcome, Rules }
 import ./question { Answer }
+import ./split
 
 pub fn row(value: u8, answer: Answer) -> Row {
   Row { key: value, written: "{value}", name: "fan {value}", answer }
@@ -20,4 +22,37 @@ pub type Small = u8 where it < 30
 
 pub fn sorted_rows(people: [(Small, Answer)]) -> List<Row> {
   people.map(((value, answer)) => row(value, answer)).sorted_by(each => each.key)
+}
+
+// Cells are in one crowd just when they have the same `rank`, which is also the crowds' order.
+pub table Plan | written: Str | shown: Str | rank: Int {
+  ten          | "10"         | "10"       | 0
+  basic        | " basic "    | "basic"    | 1
+  loud         | "BASIC"      | "BASIC"    | 1
+  pro          | "Pro"        | "Pro"      | 2
+  blank        | ""           | "(blank)"  | 3
+}
+
+pub data Member { id: u8, plan: Plan, value: Small?, answer: Answer }
+
+pub fn file_of_members(members: [Member]) -> Text {
+  var file = "name,plan,spend,back\n"
+  for member in members {
+    value = member.value.map(number => "{number}") else ""
+    file.add(
+      "fan {member.id},{member.plan.written},{value},{["yes", "no", ""][Int(member.answer)]}\n"
+    )
+  }
+
+  file
+}
+
+pub const by_plan = crowd.Request { by: "spend", stand: "back", each: "plan" }
+
+pub fn outcomes_of(
+  file: Str,
+  request: crowd.Request,
+  rules: Rules = Rules { start: :low, count: none, aisles: [] },
+) -> List<Outcome> {
+  outcome.of_parts(split.into_parts(crowd.read(file, request)), rules)
 }

@@ -6,9 +6,11 @@ import system
 import ./bands
 import ./cell
 import ./crowd
+import ./outcome
 import ./picture
 import ./scoresheet
 import ./sections
+import ./split
 import ./story
 import ./wave
 
@@ -202,26 +204,24 @@ fn run(options: Options) {
   request = request_of(options)
   aisles = aisles_of(options, request.mark)
   out = options.out?.path()
-  crowd.Crowd { rows, unplaced, samples, absent, .. } = {
+  whole = {
     bytes = read_input(options.file)
     check_output(out, options.file, bytes)
     read_crowd(bytes, request)
   }
 
-  bands.check(aisles, samples) catch e { fail refuse_aisle(e) }
-  rolled = if aisles.is_empty() {
-    wave.roll(rows, options.from, options.sections)
-  } else {
-    wave.roll_in_bands(rows, options.from, aisles)
-  }
-
+  bands.check(aisles, whole.samples) catch e { fail refuse_aisle(e) }
+  absent = copy whole.absent
+  rules = outcome.Rules { start: options.from, count: options.sections, aisles }
+  outcomes = outcome.of_parts(split.into_parts(whole), rules)
+  outcome.Outcome { rolled, unplaced, .. } = outcomes[0]
   if out is not none or not options.table {
     svg = picture.draw(rolled, unplaced, request)
     io.save_or_print(out, add => add(svg))
   }
 
   if options.table {
-    sheet = scoresheet.write(rolled, unplaced)
+    sheet = scoresheet.write(outcomes)
     io.with_stdout(add => add(sheet)) catch reason { fail LostTable { reason } }
   }
 

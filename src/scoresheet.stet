@@ -1,4 +1,5 @@
 // The table that --table prints.
+import ./outcome { Outcome }
 import ./sections { Tally }
 import ./story
 import ./wave { Wave }
@@ -8,12 +9,14 @@ type State = alive | dies | dead
 // The line for the rows in no section has an empty `section`, and no `state`.
 data Line { section: Text, tally: Tally, state: State? }
 
-pub fn write(rolled: Wave, unplaced: Size) -> Text {
+pub fn write(outcomes: [Outcome]) -> Text {
   var text = "crowd,section,standing,seated,coats,wave\n"
-  for line in lines_of(rolled, unplaced) {
-    Tally { standing, sitting, missing } = line.tally
-    state = line.state?.name else ""
-    text.add(",{field(line.section)},{standing},{sitting},{missing},{state}\n")
+  for each in outcomes {
+    for line in lines_of(each.rolled, each.unplaced) {
+      Tally { standing, sitting, missing } = line.tally
+      state = line.state?.name else ""
+      text.add("{field(each.name)},{field(line.section)},{standing},{sitting},{missing},{state}\n")
+    }
   }
 
   text
@@ -26,8 +29,9 @@ fn lines_of(rolled: Wave, unplaced: Size) -> List<Line> {
     lines.push(Line { section: story.range(rolled, section), tally: section.tally, state })
   }
 
-  if unplaced > 0 {
-    coats = Tally { standing: 0, sitting: 0, missing: unplaced }
+  left_out = unplaced + if rolled.sections.is_empty() { rolled.rows.size } else { 0 }
+  if left_out > 0 {
+    coats = Tally { standing: 0, sitting: 0, missing: left_out }
     lines.push(Line { section: "", tally: coats, state: none })
   }
 

@@ -2,7 +2,8 @@ import csv
 import ./helpers { rows_of }
 
 fn lines_for(pattern: Str, start: wave.Start, unplaced: Size) -> List<Text> {
-  write(wave.roll(rows_of(pattern), start, 4), unplaced).lines()[1..].map(line => "{line}")
+  rolled = wave.roll(rows_of(pattern), start, 4)
+  write([Outcome { name: "", rolled, unplaced }]).lines()[1..].map(line => "{line}")
 }
 
 test "each section has a line, in the order that the wave meets them" {

@@ -1,4 +1,4 @@
-const by_plan = crowd.Request { by: "spend", stand: "back", each: "plan" }
+import ./helpers { by_plan }
 
 fn parts_of(file: Str, request: crowd.Request = by_plan) -> List<(Text, List<Text>, Size)> {
   into_parts(crowd.read(file, request))

@@ -2,7 +2,8 @@
 import ./bands
 import ./crowd
 import ./figures
-import ./sections { Section }
+import ./outcome { Outcome }
+import ./sections { Section, Tally }
 import ./wave { Wave }
 
 // Returns the section's band, or else its lowest and highest values, whichever way the wave goes.
@@ -14,12 +15,13 @@ pub fn range(rolled: Wave, section: Section, dash: Str = " to ") -> Text {
   "{low.written}{dash}{high.written}"
 }
 
-pub fn fraction(tally: sections.Tally) -> Text {
+pub fn fraction(tally: Tally) -> Text {
   if tally.answered() == 0 { return "no answers" }
   "{tally.standing.with_commas()} of {tally.answered().with_commas()}"
 }
 
 pub fn headline(rolled: Wave) -> Text {
+  if rolled.sections.is_empty() { return "No wave to measure" }
   row = rolled.died_at() else return "The wave goes all the way around"
   "The wave dies at {row.written}"
 }
@@ -36,7 +38,21 @@ pub fn evidence(rolled: Wave) -> Text {
 }
 
 pub fn census(rolled: Wave, unplaced: Size) -> Text {
-  total = sections.tally(rolled.rows)
+  counted(sections.tally(rolled.rows), unplaced)
+}
+
+pub fn census_of_crowds(outcomes: [Outcome]) -> Text {
+  tallies = outcomes.map(each => sections.tally(each.rolled.rows))
+  total = Tally {
+    standing: tallies.sum(tally => tally.standing),
+    sitting: tallies.sum(tally => tally.sitting),
+    missing: tallies.sum(tally => tally.missing),
+  }
+
+  counted(total, outcomes.sum(each => each.unplaced))
+}
+
+fn counted(total: Tally, unplaced: Size) -> Text {
   var counts: List<Text> = ["{total.standing.with_commas()} standing"]
   counts.push("{total.sitting.with_commas()} seated")
   if total.missing > 0 { counts.push("{total.missing.with_commas()} with no answer") }
@@ -44,7 +60,7 @@ pub fn census(rolled: Wave, unplaced: Size) -> Text {
     counts.push("{unplaced.with_commas()} with no value to seat them by")
   }
 
-  "{(rolled.rows.size + unplaced).with_noun("row", "rows")}: {counts.join(", ")}."
+  "{(total.answered() + total.missing + unplaced).with_noun("row", "rows")}: {counts.join(", ")}."
 }
 
 // Returns none if every figure is one row.
@@ -61,8 +77,31 @@ fn is_backward(rolled: Wave) -> Bool {
 }
 
 pub fn summary(rolled: Wave, unplaced: Size, absent: crowd.Absent? = none) -> List<Text> {
+  note = grouping(figures.group_size(rolled.rows.size + unplaced))
+  var lines = crowd_lines(rolled, unplaced, note)
+  if absent is some(named) { lines.push(absence(named)) }
+  lines
+}
+
+// The summary for --each. Its two notes are about the whole file.
+pub fn summary_of_crowds(outcomes: [Outcome], absent: crowd.Absent?) -> List<Text> {
+  var lines = List<Text>()
+  for each in outcomes {
+    for line in crowd_lines(each.rolled, each.unplaced, none) { lines.push("{each.name}: {line}") }
+  }
+
+  lines.push(census_of_crowds(outcomes))
+  if grouping(outcome.group_size(outcomes)) is some(note) { lines.push(note) }
+  if absent is some(named) { lines.push(absence(named)) }
+  lines
+}
+
+fn absence(named: crowd.Absent) -> Text { "No row has \"{named.typed}\" for {named.column}." }
+
+fn crowd_lines(rolled: Wave, unplaced: Size, grouping_note: Text?) -> List<Text> {
+  if rolled.sections.is_empty() { return ["{headline(rolled)}.", census(rolled, unplaced)] }
   var lines: List<Text> = ["{headline(rolled)}. {evidence(rolled)}", census(rolled, unplaced)]
-  if grouping(figures.group_size(rolled.rows.size + unplaced)) is some(note) { lines.push(note) }
+  if grouping_note is some(note) { lines.push(note) }
   if rolled.loneliest is some(at) {
     lines.push(
       "The loneliest one standing is {rolled.rows[at].name}, at {rolled.rows[at].written}."
@@ -72,10 +111,6 @@ pub fn summary(rolled: Wave, unplaced: Size, absent: crowd.Absent? = none) -> Li
   if is_backward(rolled) {
     other = if rolled.start is :low { "high" } else { "low" }
     lines.push("The other end is on its feet: try --from {other}.")
-  }
-
-  if absent is some(named) {
-    lines.push("No row has \"{named.typed}\" for {named.column}.")
   }
 
   lines

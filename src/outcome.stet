@@ -1,0 +1,38 @@
+// Sends a wave around each crowd, on its own.
+import ./bands
+import ./figures
+import ./sections
+import ./split { Part }
+import ./wave { Wave }
+
+// What the user asked of every wave. `count` is the number of sections.
+pub data Rules { start: wave.Start, count: sections.Count?, aisles: List<bands.Aisle> }
+
+// What became of one crowd. If nobody in it answered, `rolled` has its coats and no sections.
+pub data Outcome { name: Text, rolled: Wave, unplaced: Size }
+
+pub fn of_parts(take parts: List<Part>, rules: Rules) -> List<Outcome> {
+  var outcomes = List<Outcome>()
+  for part in take parts { outcomes.push(of_part(part, rules)) }
+  outcomes
+}
+
+fn of_part(take part: Part, rules: Rules) -> Outcome {
+  Part { name, rows, unplaced, .. } = take part
+  rolled = if rows.all(row => row.answer is :missing) {
+    Wave { start: rules.start, rows, sections: [], flop: none, loneliest: none }
+  } else if rules.aisles.is_empty() {
+    wave.roll(rows, rules.start, rules.count)
+  } else {
+    wave.roll_in_bands(rows, rules.start, rules.aisles)
+  }
+
+  Outcome { name, rolled, unplaced }
+}
+
+// Returns how many rows a figure stands for in all of these crowds.
+pub fn group_size(outcomes: [Outcome]) -> Size {
+  largest = outcomes.map(each => each.rolled.rows.size + each.unplaced).max()
+    else panic("a file has a crowd")
+  figures.group_size(largest)
+}
