@@ -4,7 +4,6 @@ import unicode
 import ./bowl { Area, Point, middle }
 import ./clay
 import ./crowd
-import ./figures
 import ./question { Answer }
 import ./ribbon
 import ./spectators { Seat }
@@ -14,16 +13,30 @@ import ./wave { Wave }
 // The stadium is moved down by this much, so that its flag can't reach the title.
 pub const header_room = 130
 
+// A stadium and its labels end above this, in their own units.
+pub const stadium_room = 1945
+
+pub const slab_color = "#f6ead0"
+pub const lost_property_title = "Lost property: the rows with no value to seat them by"
+
 const room = 2240.0
-const footer_top = 2075.0
+const footer_top = F64(header_room + stadium_room)
+
+pub fn color_of(rolled: Wave) -> Str {
+  if rolled.sections.is_empty() { return "#6c6470" }
+  if rolled.flop is none { "#23855a" } else { "#d5301f" }
+}
 
 pub fn header(rolled: Wave, request: crowd.Request) -> Html {
-  color = if rolled.flop is none { "#23855a" } else { "#d5301f" }
-  title = clay.lettering(story.headline(rolled), Point { x: middle, y: 92.0 }, 104.0, room, color)
+  title(story.headline(rolled), color_of(rolled), request, rolled.start)
+}
+
+pub fn title(words: Str, color: Str, request: crowd.Request, start: wave.Start) -> Html {
+  letters = clay.lettering(words, Point { x: middle, y: 92.0 }, 104.0, room, color)
   (by, stand) = (unicode.truncate(request.by, 60), unicode.truncate(request.stand, 80))
-  order = if rolled.start is :low { "lowest" } else { "highest" }
+  order = if start is :low { "lowest" } else { "highest" }
   asked = "Seated by “{by}”, {order} first. Standing if “{stand}”."
-  rounded: Html = "<g stroke='{color}' stroke-width='5'>{title}</g>"
+  rounded: Html = "<g stroke='{color}' stroke-width='5'>{letters}</g>"
   Html.join([clay.molded([rounded]), centered(asked, 192.0, 38.0)])
 }
 
@@ -36,21 +49,35 @@ pub data Footer { drawing: Html, bottom: Int }
 
 pub fn footer(rolled: Wave, unplaced: Size, group: Size) -> Footer {
   var parts: List<Html> = [centered(story.evidence(rolled), footer_top + 58.0, 38.0)]
-  parts.push(key(footer_top + 200.0))
+  var y = footer_top + 200.0
+  parts.push(key_and_count(story.census(rolled, unplaced), group, edit y))
+  if unplaced > 0 { parts.push(lost_property(unplaced, group, edit y)) }
+  on_slab(parts, footer_top, y)
+}
 
-  var y = footer_top + 320.0
-  parts.push(centered(story.census(rolled, unplaced), y, 28.0))
+// The footer that several crowds share.
+pub fn shared_footer(top: F64, census: Str, group: Size) -> Footer {
+  var y = top + 135.0
+  drawing = key_and_count(census, group, edit y)
+  on_slab([drawing], top, y)
+}
+
+// The key stands on the line `y`, which this moves to the last line of words.
+fn key_and_count(census: Str, group: Size, edit y: F64) -> Html {
+  var parts: List<Html> = [key(y)]
+  y += 120.0
+  parts.push(centered(census, y, 28.0))
   y += 44.0
   parts.push(centered(story.grouping(group) else "Each figure is one row.", y, 28.0))
-  if unplaced > 0 {
-    parts.push(lost_property(figures.of_unplaced(unplaced, group), group, edit y))
-  }
+  Html.join(parts)
+}
 
-  height = y + 52.0 - footer_top
-  center = Point { x: middle, y: footer_top + height / 2.0 }
-  slab = clay.molded([clay.plaque(Area { center, width: room + 120.0, height }, "#f6ead0")])
-  bottom = (y + 100.0).ceil().to_int() else panic("the coats fill only a few lines")
-  Footer { drawing: Html.join([slab] + parts), bottom }
+fn on_slab(parts: [Html], top: F64, last_line: F64) -> Footer {
+  height = last_line + 52.0 - top
+  center = Point { x: middle, y: top + height / 2.0 }
+  slab = clay.molded([clay.plaque(Area { center, width: room + 120.0, height }, slab_color)])
+  bottom = (last_line + 100.0).ceil().to_int() else panic("the coats fill only a few lines")
+  Footer { drawing: "{slab}{parts}", bottom }
 }
 
 // The samples stand on the line `y`, with their words below.
@@ -100,24 +127,15 @@ fn fence(x: F64, y: F64) -> Html {
 }
 
 // Rows with no value have no place in the bowl, so their coats wait here. This moves `y` past them.
-fn lost_property(counts: [Size], group: Size, edit y: F64) -> Html {
+fn lost_property(unplaced: Size, group: Size, edit y: F64) -> Html {
   y += 62.0
-  var parts: List<Html> = [
-    centered("Lost property: the rows with no value to seat them by", y, 26.0),
-  ]
-  (per_line, scale) = if counts.size <= 108 { (36, 1.15) } else { (72, 0.6) }
+  words = centered(lost_property_title, y, 26.0)
   y += 24.0
-  for line in counts.chunks(per_line) {
-    y += 52.0 * scale
-    for at, count in line {
-      x = middle + (F64(at) - F64(line.size - 1) / 2.0) * 52.0 * scale
-      size = scale * spectators.size_of(count, group)
-      title = "{count.with_noun("row", "rows")} with no place"
-      parts.push(
-        spectators.placed(spectators.model(:missing, :chair, at), Point { x, y }, size, title)
-      )
-    }
-  }
+  Html.join([words, lost_coats(unplaced, group, edit y)])
+}
 
-  Html.join(parts)
+pub fn lost_coats(unplaced: Size, group: Size, edit y: F64) -> Html {
+  coats = spectators.unplaced_coats(unplaced, group)
+  (per_line, scale) = if coats.size <= 108 { (36, 1.15) } else { (72, 0.6) }
+  spectators.lines_of_coats(coats, per_line, scale, edit y)
 }

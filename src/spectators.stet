@@ -5,6 +5,7 @@ import ./bowl { Point }
 import ./clay
 import ./figures { Figure }
 import ./question { Answer }
+import ./sections { Section }
 import ./wave { Wave }
 
 pub type Seat = bench | chair | padded | lounger | armchair
@@ -90,6 +91,40 @@ fn tooltip(rolled: Wave, figure: Figure) -> Text {
   row = rolled.rows[figure.first_row]
   if figure.count == 1 { return "{row.name}, {row.written}: {verb(figure.answer)}" }
   "{figure.count.with_commas()} rows, from {row.written}: {verb(figure.answer)}"
+}
+
+// A coat that's in no section.
+pub data Coat { size: F64, title: Text }
+
+pub fn unplaced_coats(unplaced: Size, group: Size) -> List<Coat> {
+  figures.of_unplaced(unplaced, group).map(count => Coat {
+    size: size_of(count, group),
+    title: "{count.with_noun("row", "rows")} with no place",
+  })
+}
+
+// Returns the coats of a crowd in which nobody answered.
+pub fn coats_of(rolled: Wave, group: Size) -> List<Coat> {
+  if rolled.rows.is_empty() { return [] }
+  everyone = Section { from: 0, to: rolled.rows.size, tally: sections.tally(rolled.rows) }
+  figures.of_section(rolled, everyone, group)
+    .map(figure => Coat { size: size_of(figure.count, group), title: tooltip(rolled, figure) })
+}
+
+pub const coat_room = 52.0
+
+// Centers the coats in lines below `y`, and moves it past them.
+pub fn lines_of_coats(coats: [Coat], per_line: Size, scale: F64, edit y: F64) -> Html {
+  var drawn = List<Html>()
+  for line in coats.chunks(per_line) {
+    y += coat_room * scale
+    for at, coat in line {
+      x = bowl.middle + (F64(at) - F64(line.size - 1) / 2.0) * coat_room * scale
+      drawn.push(placed(model(:missing, :chair, at), Point { x, y }, scale * coat.size, coat.title))
+    }
+  }
+
+  Html.join(drawn)
 }
 
 pub fn placed(shapes: Html, at: Point, scale: F64, title: Str) -> Html {

@@ -1,4 +1,5 @@
 // Puts what the wave did into words.
+import unicode
 import ./bands
 import ./crowd
 import ./figures
@@ -24,6 +25,10 @@ pub fn headline(rolled: Wave) -> Text {
   if rolled.sections.is_empty() { return "No wave to measure" }
   row = rolled.died_at() else return "The wave goes all the way around"
   "The wave dies at {row.written}"
+}
+
+pub fn title_of_crowds(column: Str) -> Text {
+  "Where the wave dies, for each “{unicode.truncate(column, 60)}”"
 }
 
 pub fn evidence(rolled: Wave) -> Text {
