@@ -6,6 +6,7 @@ import system
 import ./bands
 import ./cell
 import ./crowd
+import ./grid
 import ./outcome
 import ./picture
 import ./scoresheet
@@ -29,6 +30,7 @@ data Options {
   name: Text?,                // the column that names people
   from: wave.Start = :low,    // the end that the wave starts from
   sections: sections.Count?,  // divide the crowd into at most this many sections
+  each: Text?,                // give each value in this column a stadium of its own
   aisles: List<cli.AnyText>,  // start a band at this value, up to 23 times
   table: Bool,                // print each section's counts as CSV, in place of the picture
   decimal_comma: Bool,        // read 1.234,5 as a number
@@ -42,6 +44,7 @@ Options is cli.Cli {
   out as "-o --out",
   name as "--name COLUMN",
   from as "--from",
+  each as "--each COLUMN",
   aisles as "--aisle VALUE"
 }
 
@@ -66,6 +69,7 @@ fn request_of(options: Options) -> crowd.Request {
     stand: stand else fail Refusal { message: "say who stands, with --stand" },
     name: options.name,
     mark: if options.decimal_comma { :comma } else { :point },
+    each: options.each,
   }
 }
 
@@ -214,9 +218,8 @@ fn run(options: Options) {
   absent = copy whole.absent
   rules = outcome.Rules { start: options.from, count: options.sections, aisles }
   outcomes = outcome.of_parts(split.into_parts(whole), rules)
-  outcome.Outcome { rolled, unplaced, .. } = outcomes[0]
   if out is not none or not options.table {
-    svg = picture.draw(rolled, unplaced, request)
+    svg = picture_of(outcomes, request)
     io.save_or_print(out, add => add(svg))
   }
 
@@ -225,7 +228,21 @@ fn run(options: Options) {
     io.with_stdout(add => add(sheet)) catch reason { fail LostTable { reason } }
   }
 
-  for line in story.summary(rolled, unplaced, absent) { io.print_error(system.unquoted_line(line)) }
+  for line in summary_of(outcomes, request, absent) { io.print_error(system.unquoted_line(line)) }
+}
+
+fn picture_of(outcomes: [outcome.Outcome], request: crowd.Request) -> Text {
+  if request.each is some(column) { return grid.draw(outcomes, request, column) }
+  picture.draw(outcomes[0].rolled, outcomes[0].unplaced, request)
+}
+
+fn summary_of(
+  outcomes: [outcome.Outcome],
+  request: crowd.Request,
+  absent: crowd.Absent?,
+) -> List<Text> {
+  if request.each is not none { return story.summary_of_crowds(outcomes, absent) }
+  story.summary(outcomes[0].rolled, outcomes[0].unplaced, absent)
 }
 
 fn main() -> u8 {
