@@ -17,7 +17,6 @@ pub const header_room = 130
 pub const stadium_room = 1945
 
 pub const slab_color = "#f6ead0"
-pub const lost_property_title = "Lost property: the rows with no value to seat them by"
 
 const room = 2240.0
 const footer_top = F64(header_room + stadium_room)
@@ -129,7 +128,7 @@ fn fence(x: F64, y: F64) -> Html {
 // Rows with no value have no place in the bowl, so their coats wait here. This moves `y` past them.
 fn lost_property(unplaced: Size, group: Size, edit y: F64) -> Html {
   y += 62.0
-  words = centered(lost_property_title, y, 26.0)
+  words = centered("Lost property: the rows with no value to seat them by", y, 26.0)
   y += 24.0
   Html.join([words, lost_coats(unplaced, group, edit y)])
 }

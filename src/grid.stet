@@ -106,7 +106,7 @@ fn plaque(each: Outcome, cell: Cell, group: Size, middle: F64, edit y: F64) -> H
   has_lost_property = has_wave and unplaced > 0
   var notes: List<Text> = if has_wave { [story.evidence(rolled)] } else { [] }
   notes.push(story.census(rolled, unplaced))
-  if has_lost_property { notes.push(caption.lost_property_title) }
+  if has_lost_property { notes.push("Lost property") }
 
   (top, size) = (y, 22.0 * cell.zoom)
   var parts = List<Html>()
