@@ -49,8 +49,17 @@ fn can_compare(one: cell.Value, other: cell.Value) -> Bool {
 
 // Makes a section of each band that has rows. The rows may rise or fall.
 pub fn divide(rows: [Row], aisles: [Aisle]) -> List<Section> {
+  claim sections.is_division_of(result, rows)
+  claim every section in result { is_whole_band(section, rows, aisles) }
+
   var divided = List<Section>(), from = 0
   while from < rows.size {
+    invariant from <= rows.size
+      and sections.is_division_of(divided, rows[..from])
+      and from == sections.end_of(divided)
+    invariant from == 0 or sections.is_aisle(rows, from)
+    invariant every section in divided { is_whole_band(section, rows, aisles) }
+
     var to = from + 1
     while to < rows.size and share_a_band(rows[from], rows[to], aisles) { to += 1 }
     divided.push(Section { from, to, tally: sections.tally(rows[from..to]) })
@@ -62,6 +71,22 @@ pub fn divide(rows: [Row], aisles: [Aisle]) -> List<Section> {
 
 fn share_a_band(one: Row, other: Row, aisles: [Aisle]) -> Bool {
   aisles.all(aisle => (one.key < aisle.value.key) == (other.key < aisle.value.key))
+}
+
+// Some aisle is above one of the rows, and at or below the other.
+pub spec fn are_parted(one: Row, other: Row, aisles: [Aisle]) -> Bool {
+  any aisle in aisles {
+    min(one.key, other.key) < aisle.value.key <= max(one.key, other.key)
+  }
+}
+
+// The section ends at the first row that's in another band.
+pub spec fn is_whole_band(section: Section, rows: [Row], aisles: [Aisle]) -> Bool {
+  section.to <= rows.size
+    and every at in section.from..section.to {
+      not are_parted(rows[section.from], rows[at], aisles)
+    }
+    and (section.to == rows.size or are_parted(rows[section.from], rows[section.to], aisles))
 }
 
 // Names the band that the row is in. The aisles are from `read`.

@@ -56,8 +56,17 @@ pub spec fn is_rising(rows: [Row]) -> Bool {
   }
 }
 
+// With --each, every row has a crowd, even in lost property.
+pub spec fn is_enrolled(rows: [Row], unplaced: Int, entries: [roster.Entry]) -> Bool {
+  roster.total_unplaced(entries) == unplaced and every row in rows { row.crowd < entries.size }
+}
+
 pub fn read(text: Str, request: Request) -> Crowd {
   claim if succeeds { is_rising(result.rows) }
+  claim if succeeds and request.each is none { result.entries.is_empty() }
+  claim if succeeds and request.each is not none {
+    is_enrolled(result.rows, result.unplaced, result.entries) and result.entries.size <= 12
+  }
 
   // Seating the rows doesn't lose, repeat or change any.
   claim if succeeds {
@@ -95,6 +104,11 @@ fn read_rows(edit reader: csv.Reader, columns: Columns, mark: cell.DecimalMark) 
       and last csv.Reader.next returned false
   }
 
+  claim if succeeds and columns.each is none { result.entries.is_empty() }
+  claim if succeeds and columns.each is not none {
+    is_enrolled(result.rows, result.unplaced, result.entries)
+  }
+
   // An answer that can't be read is never passed over.
   claim if succeeds { question.Question.ask never failed }
 
@@ -108,6 +122,11 @@ fn read_rows(edit reader: csv.Reader, columns: Columns, mark: cell.DecimalMark) 
   var crowds = Roster.new()
   while reader.next() {
     invariant rows.size + unplaced == csv.Reader.next.calls.size
+    invariant if columns.each is none {
+      crowds.entries.is_empty()
+    } else {
+      is_enrolled(rows, unplaced, crowds.entries)
+    }
 
     written = unicode.trim(reader.row[columns.by])
     is_unplaced = cell.is_missing(written)

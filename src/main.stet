@@ -193,16 +193,26 @@ fn run(options: Options) {
     file == options.file and last read_input(file) returned input and bytes == input
   }
 
-  // No aisle can be added to sections that the user asked for.
-  claim before wave.roll(_, _, asked) { asked == options.sections }
+  // The waves meet every row that was read, by the rules that the user asked for.
+  claim before split.into_parts(whole) { last read_crowd returned read and whole == read }
+  claim before outcome.of_parts(parts, rules) {
+    last split.into_parts returned parted
+      and parts == parted
+      and last aisles_of returned aisles
+      and rules.aisles == aisles
+      and rules.count == options.sections
+      and rules.start == options.from
+  }
 
-  // The wave meets every row that was read, and the picture is of that wave and those coats.
-  claim before wave.roll(seated, _, _) { last read_crowd returned read and seated == read.rows }
+  // The picture, the table and the summary are all of those waves and those coats.
+  claim before grid.draw(shown, _, _) { last outcome.of_parts returned found and shown == found }
+  claim before scoresheet.write(shown) { last outcome.of_parts returned found and shown == found }
+  claim before summary_of(shown, _, _) { last outcome.of_parts returned found and shown == found }
   claim before picture.draw(drawn, coats, _) {
-    last wave.roll returned rolled_once
-      and drawn == rolled_once
-      and last read_crowd returned read
-      and coats == read.unplaced
+    last outcome.of_parts returned found
+      and found.size == 1
+      and drawn == found[0].rolled
+      and coats == found[0].unplaced
   }
 
   request = request_of(options)

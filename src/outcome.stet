@@ -1,5 +1,6 @@
 // Sends a wave around each crowd, on its own.
 import ./bands
+import ./crowd
 import ./figures
 import ./sections
 import ./split { Part }
@@ -12,12 +13,38 @@ pub data Rules { start: wave.Start, count: sections.Count?, aisles: List<bands.A
 pub data Outcome { name: Text, rolled: Wave, unplaced: Size }
 
 pub fn of_parts(take parts: List<Part>, rules: Rules) -> List<Outcome> {
+  proved require every part in parts { crowd.is_rising(part.rows) }
+
+  // What becomes of a crowd depends on nothing but its own rows and the rules.
+  claim result.size == (old parts).size
+  claim every at, part in old parts { result[at] == of_part(part, rules) }
+
   var outcomes = List<Outcome>()
   for part in take parts { outcomes.push(of_part(part, rules)) }
   outcomes
 }
 
 fn of_part(take part: Part, rules: Rules) -> Outcome {
+  proved require crowd.is_rising(part.rows)
+  spec seated = (old part).rows
+  spec has_answers = seated.any(row => row.answer is not :missing)
+  claim result.name == (old part).name and result.unplaced == (old part).unplaced
+  claim if not has_answers {
+    result.rolled.rows == seated
+      and result.rolled.sections.is_empty()
+      and result.rolled.flop is none
+      and result.rolled.loneliest is none
+  }
+
+  // No aisle can be added to sections or bands that the user asked for.
+  claim if has_answers and rules.aisles.is_empty() {
+    result.rolled == wave.roll(seated, rules.start, rules.count)
+  }
+
+  claim if has_answers and not rules.aisles.is_empty() {
+    result.rolled == wave.roll_in_bands(seated, rules.start, rules.aisles)
+  }
+
   Part { name, rows, unplaced, .. } = take part
   rolled = if rows.all(row => row.answer is :missing) {
     Wave { start: rules.start, rows, sections: [], flop: none, loneliest: none }

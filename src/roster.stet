@@ -9,11 +9,15 @@ pub data Entry { name: Text, unplaced: Size = 0 }
 
 // A crowd's number is its place in `entries`, which are in the order that the file first has them.
 pub type Roster { pub readonly entries: List<Entry> = [], numbers: Map<Text, Size> = Map() }
+  claim every _, number in @numbers { number < @entries.size }
 
 pub fn Roster.new() -> Roster { Roster {} }
 
 // Returns the number of the crowd that this cell names, and adds the crowd if it's new.
 pub fn Roster.enroll(edit self, text: Str, is_unplaced: Bool) -> Size {
+  claim result < @entries.size and @entries.size >= (old @entries).size
+  claim total_unplaced(@entries) == total_unplaced(old @entries) + if is_unplaced { 1 } else { 0 }
+
   trimmed = unicode.trim(text)
   name = if trimmed.is_empty() { blank } else { trimmed }
   number = @numbers.get_or_insert(cell.folded(name), @entries.size)
@@ -21,6 +25,8 @@ pub fn Roster.enroll(edit self, text: Str, is_unplaced: Bool) -> Size {
   if is_unplaced { @entries[number].unplaced += 1 }
   number
 }
+
+pub spec fn total_unplaced(entries: [Entry]) -> Int { entries.sum(entry => entry.unplaced) }
 
 // Crowds are shown in the order of these keys.
 pub fn sort_key(name: Str) -> (Int, Size, Text, Text) {

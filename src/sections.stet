@@ -288,7 +288,7 @@ spec fn lead_in(rows: [Row]) -> Int {
   rows.count(row => row.answer is :stands) - rows.count(row => row.answer is :sits)
 }
 
-spec fn end_of(sections: [Section]) -> Int {
+pub spec fn end_of(sections: [Section]) -> Int {
   if sections.size == 0 { 0 } else { sections[sections.size - 1].to }
 }
 

@@ -81,30 +81,8 @@ pub fn roll(take seated: List<Row>, start: Start, asked: sections.Count?) -> Wav
     }
   }
 
-  // The wave gets past every section where at least half stand, and no other.
-  claim every section in result.sections[..result.flop else result.sections.size] {
-    2 * section.tally.standing >= section.tally.standing + section.tally.sitting
-  }
-
-  claim if result.flop is some(at) {
-    at < result.sections.size and result.sections[at].tally.is_below_half()
-  }
-
-  // Nobody is singled out who sat, or didn't answer, or stood while the wave was alive.
-  claim if result.loneliest is some(row) {
-    result.flop is some(at)
-      and result.sections[at].from <= row < result.rows.size
-      and result.rows[row].answer is :stands
-  }
-
-  // If anyone stands beyond the flop, someone is named who is at least as lonely.
-  claim if result.flop is some(at) {
-    every other in result.sections[at].from..result.rows.size {
-      if result.rows[other].answer is :stands {
-        result.loneliest is some(row) and is_as_lonely(result.rows, row, other)
-      }
-    }
-  }
+  claim dies_at_first_chance(result) and names_the_loneliest(result)
+  claim result.aisles.is_empty()
 
   rows = if start is :low { seated } else { seated.reversed() }
   var divided = sections.divide(rows, asked else sections.usual_count(rows))
@@ -119,6 +97,24 @@ pub fn roll(take seated: List<Row>, start: Start, asked: sections.Count?) -> Wav
 
 // Like `roll`, but the sections are the bands between the user's own aisles.
 pub fn roll_in_bands(take seated: List<Row>, start: Start, aisles: [Aisle]) -> Wave {
+  proved require crowd.is_rising(seated)
+  claim result.start == start and result.aisles == aisles
+  claim result.rows == if start is :low { old seated } else { (old seated).reversed() }
+  claim sections.is_division_of(result.sections, result.rows)
+
+  // No aisle runs through a section, and there's one between it and every row beyond it. So none
+  // has moved, none is added, and no band has two sections.
+  claim every section in result.sections {
+    every inside in section.from..section.to {
+      not bands.are_parted(result.rows[section.from], result.rows[inside], aisles)
+        and every beyond in section.to..result.rows.size {
+          bands.are_parted(result.rows[inside], result.rows[beyond], aisles)
+        }
+    }
+  }
+
+  claim dies_at_first_chance(result) and names_the_loneliest(result)
+
   rows = if start is :low { seated } else { seated.reversed() }
   divided = bands.divide(rows, aisles)
   Wave { ..send(start, rows, divided), aisles }
@@ -128,6 +124,38 @@ fn send(start: Start, take rows: List<Row>, take divided: List<Section>) -> Wave
   flop = first_below_half(divided)
   lonely = if flop is some(at) { loneliest(rows, divided[at].from) } else { none }
   Wave { start, rows, sections: divided, flop, loneliest: lonely }
+}
+
+// The wave gets past every section where at least half stand, and no other.
+spec fn dies_at_first_chance(wave: Wave) -> Bool {
+  if wave.flop is some(at)
+      and not (at < wave.sections.size and wave.sections[at].tally.is_below_half()) {
+    return false
+  }
+
+  every section in wave.sections[..wave.flop else wave.sections.size] {
+    2 * section.tally.standing >= section.tally.standing + section.tally.sitting
+  }
+}
+
+spec fn names_the_loneliest(wave: Wave) -> Bool {
+  flop = wave.flop else return wave.loneliest is none
+  if flop >= wave.sections.size { return false }
+  from = wave.sections[flop].from
+
+  // Nobody is singled out who sat, or didn't answer, or stood while the wave was alive.
+  is_an_exception: Bool = if wave.loneliest is some(row) {
+    from <= row < wave.rows.size and wave.rows[row].answer is :stands
+  } else {
+    true
+  }
+
+  // If anyone stands beyond the flop, someone is named who is at least as lonely.
+  is_an_exception and every other in from..wave.rows.size {
+    if wave.rows[other].answer is :stands {
+      wave.loneliest is some(row) and is_as_lonely(wave.rows, row, other)
+    }
+  }
 }
 
 // This is the first section and the wave dies in it, or it's the last with answers and the wave
