@@ -12,12 +12,19 @@ pub data Rules { start: wave.Start, count: sections.Count?, aisles: List<bands.A
 // What became of one crowd. If nobody in it answered, `rolled` has its coats and no sections.
 pub data Outcome { name: Text, rolled: Wave, unplaced: Size }
 
+// The sections hold every row of the bowl, unless there are none and the rows are all coats.
+pub spec fn is_accounted_for(rolled: Wave) -> Bool {
+  sections.is_division_of(rolled.sections, rolled.rows)
+    or (rolled.sections.size == 0 and every row in rolled.rows { row.answer is :missing })
+}
+
 pub fn of_parts(take parts: List<Part>, rules: Rules) -> List<Outcome> {
   proved require every part in parts { crowd.is_rising(part.rows) }
 
   // What becomes of a crowd depends on nothing but its own rows and the rules.
   claim result.size == (old parts).size
   claim every at, part in old parts { result[at] == of_part(part, rules) }
+  claim every each in result { is_accounted_for(each.rolled) }
 
   var outcomes = List<Outcome>()
   for part in take parts { outcomes.push(of_part(part, rules)) }
@@ -29,6 +36,7 @@ fn of_part(take part: Part, rules: Rules) -> Outcome {
   spec seated = (old part).rows
   spec has_answers = seated.any(row => row.answer is not :missing)
   claim result.name == (old part).name and result.unplaced == (old part).unplaced
+  claim is_accounted_for(result.rolled) and result.rolled.rows.size == seated.size
   claim if not has_answers {
     result.rolled.rows == seated
       and result.rolled.sections.is_empty()

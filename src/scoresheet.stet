@@ -1,4 +1,5 @@
 // The table that --table prints.
+import ./crowd { Row }
 import ./outcome { Outcome }
 import ./sections { Tally }
 import ./story
@@ -10,6 +11,8 @@ type State = alive | dies | dead
 data Line { section: Text, tally: Tally, state: State? }
 
 pub fn write(outcomes: [Outcome]) -> Text {
+  proved require every each in outcomes { outcome.is_accounted_for(each.rolled) }
+
   var text = "crowd,section,standing,seated,coats,wave\n"
   for each in outcomes {
     for line in lines_of(each.rolled, each.unplaced) {
@@ -23,8 +26,31 @@ pub fn write(outcomes: [Outcome]) -> Text {
 }
 
 fn lines_of(rolled: Wave, unplaced: Size) -> List<Line> {
+  proved require outcome.is_accounted_for(rolled)
+
+  // The columns add up to the crowd's own count.
+  claim result.sum(line => line.tally.standing) == rolled.rows.count(row => row.answer is :stands)
+  claim result.sum(line => line.tally.sitting) == rolled.rows.count(row => row.answer is :sits)
+  claim result.sum(line => line.tally.missing)
+    == rolled.rows.count(row => row.answer is :missing) + unplaced
+
+  // Each section has its line, which says `dies` just at the flop, and `dead` just after it.
+  claim rolled.sections.size <= result.size <= rolled.sections.size + 1
+  claim every at, section in rolled.sections {
+    result[at].tally == section.tally
+      and result[at].state is some(state)
+      and (state is :dies) == (rolled.flop == at)
+      and (state is :dead) == (rolled.flop is some(flop) and flop < at)
+  }
+
   var lines = List<Line>()
   for at, section in rolled.sections {
+    invariant lines.size == at and every done, line in lines {
+      line.tally == rolled.sections[done].tally and line.state == state_of(done, rolled.flop)
+    }
+
+    invariant adds_up(lines, rolled.rows[..sections.end_of(rolled.sections[..at])])
+
     state = state_of(at, rolled.flop)
     lines.push(Line { section: story.range(rolled, section), tally: section.tally, state })
   }
@@ -36,6 +62,12 @@ fn lines_of(rolled: Wave, unplaced: Size) -> List<Line> {
   }
 
   lines
+}
+
+spec fn adds_up(lines: [Line], rows: [Row]) -> Bool {
+  lines.sum(line => line.tally.standing) == rows.count(row => row.answer is :stands)
+    and lines.sum(line => line.tally.sitting) == rows.count(row => row.answer is :sits)
+    and lines.sum(line => line.tally.missing) == rows.count(row => row.answer is :missing)
 }
 
 fn state_of(section: Size, flop: Size?) -> State {
