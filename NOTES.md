@@ -67,6 +67,8 @@ None.
   words. An accent only decides the order of names that are otherwise the same.
 - A row in lost property belongs to its crowd: it can give the spelling, and it counts toward the
   size of the largest crowd and toward the limit of 12.
+- Up to four crowds are drawn two across, and more are three across. A long name or headline wraps,
+  and the picture shows up to 160 letters of it. The summary and the table give all of it.
 - An aisle loses its outer spaces, follows `--decimal-comma`, and can't be a missing mark. It's
   compared with every seating value in the file, even one whose row has no answer.
 - A band that has only coats is a section, unless its whole crowd has no answers.

@@ -20,12 +20,41 @@ The example is a made-up match crowd, whose singing dies at £58.
 | `--stand TEST` | A column of yes/no, true/false or 1/0, or a comparison by `=`, `!=`, `<`, `<=`, `>` or `>=`, as in `"score >= 50"` |
 | `--from high` | Starts the wave at the armchairs, for something that's true of high values |
 | `--sections N` | At most N sections, up to 24. By default there are 2 to 12, by the size of the crowd, and one more for a break near an end |
+| `--each COLUMN` | Gives each value in the column its own stadium, for up to 12 crowds |
+| `--aisle VALUE` | Sets your own bands. Give it up to 23 times, and not with `--sections` |
+| `--table` | Prints the counts as CSV in place of the picture, which `-o` still saves |
 | `--name COLUMN` | Where names come from, if the guess is wrong |
 | `--decimal-comma` | Reads `1.234,5` as a number |
 
 The railing is 50% and each post is 100%, at one scale all around. A missing answer is a coat, and
 counts toward no share. Over 1,000 rows, a figure stands for a group, and the picture says how many.
-It exits with 2 for a mistake in the options or the file, and 1 if the picture can't be written.
+It exits with 2 for a mistake in the options or the file, and 1 if the picture or the table can't be
+written.
+
+## Comparing crowds
+    out/wave plans.csv --by spend --stand renewed --each plan --aisle '$30' --aisle '$60' --table -o plans.svg
+
+With `--each`, values match as words, in any case and without outer spaces, and a crowd takes its
+first row's spelling. A blank is `(blank)`, and `NA` is an ordinary name. Names of digits come first,
+by value, then the rest alphabetically, and then `(blank)`. The file is checked as a whole, but each
+crowd has the sections, flag and loneliest that its rows would give alone. The stadiums are one size,
+and a figure is the same number of rows in all, as the largest crowd needs. A crowd in which no row
+has both a value and an answer has `No wave to measure`, and shows just its coats and its count. The
+summary gives each crowd's lines after its name, and then the whole file's count and notes.
+
+With `--aisle`, each band that has rows is a section, named like `under $30`, `$30 to under $60` or
+`$60 and up`. A value that equals an aisle is in the higher band. No aisle moves, and none is added.
+One is refused if it can't be read, equals another, or can't be compared with another or with a
+seating value.
+
+The table has a line for each section, in the order that the wave meets them. A crowd's rows that are
+in no section are the coats on its last line. Without `--each`, `crowd` is empty.
+
+    crowd,section,standing,seated,coats,wave
+    basic,under $30,2,0,0,alive
+    basic,$30 to under $60,1,2,0,dies
+    basic,$60 and up,0,1,0,dead
+    basic,,0,0,1,
 
 ## Units
 A percentage is never compared with a number that isn't one, nor one currency sign (`$`, `£`, `€`,
@@ -39,7 +68,7 @@ section, or in the last that has answers. The place that's tried is the one betw
 where those standing have their greatest lead, and of equals, the first that the wave meets. It gets
 an aisle if **at least five** stand before it (in the first section) or sit after it (in the last),
 and they're **at least four in five** of those in that piece who answered. The wave then dies just
-after the aisle, and no other aisle moves. With `--sections`, none is added.
+after the aisle, and no other aisle moves. With `--sections` or `--aisle`, none is added.
 
 ## What's proved
 These hold for every input, in a run that finishes. That it never crashes is only tested.
@@ -47,8 +76,19 @@ These hold for every input, in a run that finishes. That it never crashes is onl
 - **Every row is counted once.** The rows that are seated and those with no value add up to the
   records that the CSV reader gives, and sorting loses none. The sections take each seated row
   exactly once, and count its answer correctly. Those sections and that count of rows with no value
-  are what's handed over to be drawn. Splitting the file into records, taking the right cells from
-  each, and telling which rows have no value, are only tested.
+  are what's handed over to the picture, the table and the summary. Splitting the file into records,
+  taking the right cells from each, and telling which rows have no value, are only tested.
+- **Every row is in exactly one crowd, and no other crowd can move its wave.** Each crowd has just
+  the rows that were marked as its own, and its sections, flag and loneliest come from those rows and
+  the options alone. It has no sections just when none of them has an answer. The crowds' counts of
+  lost property add up to the file's. Telling which crowd a cell names, whose lost property a row is,
+  and the crowds' order, are only tested.
+- **With `--aisle`, the sections are the bands that have rows.** No aisle runs through a section, and
+  there's one between any two. A value that equals an aisle is in the higher band, from either end.
+  Reading and refusing aisles, and naming the bands, are only tested.
+- **The table's counts add up** to each crowd's standing, seated and coats. Each section has a line
+  with its own counts, which says `dies` just at the flop and `dead` just after it. Writing the lines
+  as CSV is only tested.
 - **A missing answer isn't a no.** An answer is missing just when its cell is recognized as a missing
   mark that the test doesn't name. When the test is just a column, only a yes stands and only a no
   sits. Each seated row keeps the answer that it gave, and one that can't be read stops the run.
@@ -57,12 +97,13 @@ These hold for every input, in a run that finishes. That it never crashes is onl
 - **The crowd is in order** of the values that were read, and equal values are never in different
   sections. The lowest of several sections gets benches, the highest gets armchairs, and none is
   barer than a lower one. That shuffling the file leaves the flag where it is, is only tested.
-- **There are at most as many sections as were asked for,** and at least two if the count and the
-  values allow. If there are no more values than sections, each has its own. Otherwise each section
-  in turn is as near to an equal share of the remaining rows as ties allow. Then just the aisle before
-  the flop moves, to where those standing have their greatest lead. The default count is only tested.
+- **Without `--aisle`, there are at most as many sections as were asked for,** and at least two if
+  the count and the values allow. If there are no more values than sections, each has its own.
+  Otherwise each section in turn is as near to an equal share of the remaining rows as ties allow.
+  Then just the aisle before the flop moves, to where those standing have their greatest lead. The
+  default count is only tested.
 - **An aisle is added just when there's a break near an end,** by the limits above, and never with
-  `--sections`. The wave dies just after it, and every other section stays as it was.
+  `--sections` or `--aisle`. The wave dies just after it, and every other section stays as it was.
 - **The wave dies in the first section where fewer than half of those who answered stand,** and
   survives if there's none. Moving the aisle doesn't change which section that is.
 - **The flag's value is that of the first person in that section who answered.** Writing it on the
@@ -95,7 +136,11 @@ measure it:
 - Each row is drawn once, in its pose and its seat, in order around the bowl. The name is tied to the
   loneliest, and each label to its section's post.
 - Grouping is stated whenever there is any, and the figures still add up.
+- With `--each`, the stadiums are one size, and a share is the same height in all. Each row is drawn
+  in its own crowd, and a figure is as many rows in each. A name or a headline is at least 20 pixels
+  high when the picture is 1,600 wide.
 - Nothing in the file can become markup.
 
-Other tests check that the labels' places keep clear of each other. No test renders the picture, so
-the art, the lighting and how wide the viewer's font is have only been looked at.
+Other tests check that the picture, the summary and the table agree, and that the labels' places
+keep clear of each other. No test renders the picture, so the art, the lighting and how wide the
+viewer's font is have only been looked at.
