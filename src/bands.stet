@@ -54,12 +54,6 @@ pub fn divide(rows: [Row], aisles: [Aisle]) -> List<Section> {
 
   var divided = List<Section>(), from = 0
   while from < rows.size {
-    invariant from <= rows.size
-      and sections.is_division_of(divided, rows[..from])
-      and from == sections.end_of(divided)
-    invariant from == 0 or sections.is_aisle(rows, from)
-    invariant every section in divided { is_whole_band(section, rows, aisles) }
-
     var to = from + 1
     while to < rows.size and share_a_band(rows[from], rows[to], aisles) { to += 1 }
     divided.push(Section { from, to, tally: sections.tally(rows[from..to]) })

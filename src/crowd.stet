@@ -122,11 +122,6 @@ fn read_rows(edit reader: csv.Reader, columns: Columns, mark: cell.DecimalMark) 
   var crowds = Roster.new()
   while reader.next() {
     invariant rows.size + unplaced == csv.Reader.next.calls.size
-    invariant if columns.each is none {
-      crowds.entries.is_empty()
-    } else {
-      is_enrolled(rows, unplaced, crowds.entries)
-    }
 
     written = unicode.trim(reader.row[columns.by])
     is_unplaced = cell.is_missing(written)

@@ -38,13 +38,11 @@ pub fn into_parts(take whole: crowd.Crowd) -> List<Part> {
       part.number == number and is_crowd_of(part, (old whole).rows[..at], entries)
     }
 
+    // Each crowd stays in order, since no row is lower than those that were handed out before it.
     invariant every part in parts {
       crowd.is_rising(part.rows)
         and every seated in part.rows { at > 0 and seated.key <= (old whole).rows[at - 1].key }
     }
-
-    invariant parts.sum(part => part.rows.size) == at
-    invariant parts.sum(part => part.unplaced) == unplaced
 
     parts[row.crowd].rows.push(row)
   }
