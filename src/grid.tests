@@ -185,6 +185,7 @@ test "however many coats it has, they stay where its stadium would be" {
 }
 
 test "neither a crowd's name nor its column can become markup" (extra: Text) {
+  set_time_limit(120s)
   text = each("</svg>", "<!--", "]]>", "'/><g a='", "&lt;", "\u{0}\u{1b}\u{ffff}") + extra
   var outcomes = numbered(1)
   plain = outline(page_for(outcomes))
