@@ -1,12 +1,15 @@
 # Notes
 
 ## Open questions about the spec
-None.
+- **What should `--where` do with a row whose cell is missing, such as a blank `trial`?** The ticket
+  covers rows that pass and rows that fail, and this one does neither. Calling it a failure would
+  break rule 2, and letting it in could move the flag, against rule 12. So it stays home, but is
+  counted apart, on a line of its own: `2 rows stayed home, with no answer to "trial = no".`
 
 ## Rules that must always hold
-1. Every row is counted once, in exactly one crowd: standing, seated or as a coat, however large the
-   file is. Each row in a bowl is in exactly one section, wherever the aisles come from. The picture,
-   the summary and the table agree.
+1. Every row is counted once, however large the file is: at home, or else in exactly one crowd,
+   standing, seated or as a coat. Each row in a bowl is in exactly one section, wherever the aisles
+   come from. The picture, the summary and the table agree.
 2. A missing answer is never taken for a "no", and a cell that can't be read is never guessed at.
 3. The wave dies in the first drawn section where fewer than half stand, and nowhere else. If
    there's no such section, it goes all the way around. A crowd with no sections has no wave.
@@ -21,6 +24,8 @@ None.
 10. The user's own aisles never move, and none is added to them. A row whose value equals one is in
     the higher band, whichever end the wave starts from.
 11. A refusal exits with 2, and gives no picture or table.
+12. The rows that pass `--where` get just the sections, flag and loneliest that they'd get in a file
+    of their own. The picture and the summary both say how many stayed home, and by what test.
 
 ## Other rules
 - The wave starts at the benches (the lowest values), unless `--from high` is given.
@@ -70,7 +75,13 @@ None.
 - Up to four crowds are drawn two across, and more are three across. A long name or headline wraps,
   and the picture shows up to 160 letters of it. The summary and the table give all of it.
 - An aisle loses its outer spaces, follows `--decimal-comma`, and can't be a missing mark. It's
-  compared with every seating value in the file, even one whose row has no answer.
+  compared with the seating value of every row that doesn't stay home, even one with no answer.
 - A band that has only coats is a section, unless its whole crowd has no answers.
 - The table gives names as the file has them, even one that a spreadsheet would take for a formula.
   If the picture can't be saved, no table is printed.
+- `--where` is asked first, and of every row, even one with no seating value. A row that stays home
+  still has to be UTF-8 and well-formed CSV, with a cell for each column.
+- A row that stays home doesn't count toward the size of a group. The column of `--where` can still be
+  the one that names come from.
+- The line for rows with no answer to `--where` comes straight after the one for those that fail, and
+  only if there are any. If no row passes, for either reason, the refusal is `every row stayed home`.
