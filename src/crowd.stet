@@ -2,18 +2,20 @@
 import csv
 import unicode
 import ./cell
-import ./question { Answer }
+import ./question { Answer, Question }
 import ./roster { Roster }
 
 pub const max_crowds = 12
 
-// What the user asked for. `by`, `name` and `each` are columns, and `stand` is a question.
+// What the user asked for. `by`, `name` and `each` are columns, and `stand` and `filter` are
+// questions. `filter` is from --where.
 pub data Request {
   by: Text,
   stand: Text,
   name: Text? = none,
   mark: cell.DecimalMark = :point,
   each: Text? = none,
+  filter: Text? = none,
 }
 
 // `key` orders the rows, and `written` is the same value as the file spells it. With --each,
@@ -27,24 +29,30 @@ pub data Crowd {
   unplaced: Size,
   entries: List<roster.Entry>,
   samples: List<Sample>,
+  home: Home,
   absent: Absent? = none,
 }
+
+// The rows that --where kept out of the crowd, and its test as it was typed. A row whose cell is
+// missing hasn't passed, but nor has it failed, so it's counted apart.
+pub data Home { test: Text? = none, failing: Size = 0, unanswered: Size = 0 }
 
 // What the test names, if none of the seated rows has it. That's often a typo.
 pub data Absent { typed: Text, column: Text }
 
 pub type Problem =
   | no_rows
+  | all_home
   | no_answers
   | too_many_crowds(count: Size, column: Text)
   | unknown_column(wanted: Text, names: List<Text>)
-  | no_column
-  | unknown_symbol(Text)
-  | no_target
-  | unreadable_target(Text)
+  | no_column(option: Text)
+  | unknown_symbol(option: Text, symbol: Text)
+  | no_target(option: Text)
+  | unreadable_target(option: Text, target: Text)
   | bad_cell(line: Int, column: Text, found: Text, expected: Text)
 
-data Columns { by: Size, question: question.Question, name: Size?, each: Size? }
+data Columns { by: Size, question: Question, filter: Question?, name: Size?, each: Size? }
 
 // The first seating value in some unit. Whatever clashes with a later one clashes with this too.
 pub data Sample { value: cell.Value, written: Text }
@@ -80,8 +88,15 @@ pub fn read(text: Str, request: Request) -> Crowd {
   if strict.is_blank() { fail Problem.no_rows }
   var reader = csv.named_reader(strict, separator)
   columns = find_columns(reader.names, request)
-  var crowd = read_rows(edit reader, columns, request.mark)
-  if crowd.rows.is_empty() and crowd.unplaced == 0 { fail Problem.no_rows }
+  var crowd = read_rows(edit reader, columns, request)
+  if crowd.rows.is_empty() and crowd.unplaced == 0 {
+    fail if crowd.home.failing + crowd.home.unanswered > 0 {
+      Problem.all_home
+    } else {
+      Problem.no_rows
+    }
+  }
+
   if crowd.rows.all(row => row.answer is :missing) { fail Problem.no_answers }
   if columns.each is some(column) and crowd.entries.size > max_crowds {
     fail Problem.too_many_crowds(crowd.entries.size, reader.names[column])
@@ -97,7 +112,7 @@ pub fn read(text: Str, request: Request) -> Crowd {
 }
 
 // Returns the rows in the file's order.
-fn read_rows(edit reader: csv.Reader, columns: Columns, mark: cell.DecimalMark) -> Crowd {
+fn read_rows(edit reader: csv.Reader, columns: Columns, request: Request) -> Crowd {
   // Each record becomes a row or is unplaced. The reader's last call finds the end of the file.
   claim if succeeds {
     result.rows.size + result.unplaced == csv.Reader.next.calls.size - 1
@@ -119,9 +134,16 @@ fn read_rows(edit reader: csv.Reader, columns: Columns, mark: cell.DecimalMark) 
   }
 
   var rows = List<Row>(), unplaced = 0, kind: cell.Kind? = none, samples = List<Sample>()
-  var crowds = Roster.new()
+  var crowds = Roster.new(), home = Home { test: request.filter }
   while reader.next() {
     invariant rows.size + unplaced == csv.Reader.next.calls.size
+
+    // This comes first, since no other cell of a row that stays home may be read.
+    admission = admission_of(reader, columns)
+    if admission is not :stands {
+      if admission is :sits { home.failing += 1 } else { home.unanswered += 1 }
+      continue
+    }
 
     written = unicode.trim(reader.row[columns.by])
     is_unplaced = cell.is_missing(written)
@@ -131,7 +153,7 @@ fn read_rows(edit reader: csv.Reader, columns: Columns, mark: cell.DecimalMark) 
       continue
     }
 
-    value = cell.value(written, mark)
+    value = cell.value(written, request.mark)
       else fail bad_cell(reader, columns.by, kind?.noun else "a number or a date like 2026-12-31")
     if kind is some(first) and first != value.kind { fail bad_cell(reader, columns.by, first.noun) }
     kind = value.kind
@@ -143,15 +165,21 @@ fn read_rows(edit reader: csv.Reader, columns: Columns, mark: cell.DecimalMark) 
       samples.push(Sample { value, written })
     }
 
-    answer = columns.question.ask(reader.row[columns.question.column]) catch e {
-      fail bad_cell(reader, columns.question.column, e.expected)
-    }
-
+    answer = ask(reader, columns.question)
     name = name_of(reader, columns.name)
     rows.push(Row { key: value.key, written, name, answer, crowd: u32(number) })
   }
 
-  Crowd { rows, unplaced, entries: crowds.entries, samples }
+  Crowd { rows, unplaced, entries: crowds.entries, samples, home }
+}
+
+// The current row's answer to --where. Without that option, every row passes.
+fn admission_of(reader: csv.Reader, columns: Columns) -> Answer {
+  if columns.filter is some(filter) { ask(reader, filter) } else { :stands }
+}
+
+fn ask(reader: csv.Reader, asked: Question) -> Answer {
+  asked.ask(reader.row[asked.column]) catch e { fail bad_cell(reader, asked.column, e.expected) }
 }
 
 fn bad_cell(reader: csv.Reader, column: Size, expected: Str) -> Problem {
@@ -160,19 +188,11 @@ fn bad_cell(reader: csv.Reader, column: Size, expected: Str) -> Problem {
 
 fn find_columns(names: [Text], request: Request) -> Columns {
   by = find_column(names, request.by)
-  asked = question.parse(request.stand, names, request.mark) catch e {
-    fail match e {
-      :unknown_column(wanted) => Problem.unknown_column(wanted, names)
-      :no_column => Problem.no_column
-      :unknown_symbol(symbol) => Problem.unknown_symbol(symbol)
-      :no_target => Problem.no_target
-      :unreadable_target(target) => Problem.unreadable_target(target)
-    }
-  }
-
+  asked = parse_test("--stand", request.stand, names, request.mark)
+  filter = request.filter.map(text => parse_test("--where", text, names, request.mark))
   each: Size? = if request.each is some(wanted) { find_column(names, wanted) } else { none }
   if request.name is some(wanted) {
-    return Columns { by, question: asked, name: find_column(names, wanted), each }
+    return Columns { by, question: asked, filter, name: find_column(names, wanted), each }
   }
 
   // The column of crowds is left unnamed here, so that it can't be picked.
@@ -181,7 +201,19 @@ fn find_columns(names: [Text], request: Request) -> Columns {
   // The first column of a table usually says who a row is, unless it's one of the measurements.
   first: Size? = if by == 0 or asked.column == 0 or each == 0 { none } else { 0 }
   name = question.find_column(others, "name") else others.find_where(is_a_name) else first
-  Columns { by, question: asked, name, each }
+  Columns { by, question: asked, filter, name, each }
+}
+
+fn parse_test(option: Str, text: Str, names: [Text], mark: cell.DecimalMark) -> Question {
+  question.parse(text, names, mark) catch e {
+    fail match e {
+      :unknown_column(wanted) => Problem.unknown_column(wanted, names)
+      :no_column => Problem.no_column(option)
+      :unknown_symbol(symbol) => Problem.unknown_symbol(option, symbol)
+      :no_target => Problem.no_target(option)
+      :unreadable_target(target) => Problem.unreadable_target(option, target)
+    }
+  }
 }
 
 // Accepts "Full name" and "user_name", but not "tournament".

@@ -96,3 +96,77 @@ test "a file with nothing to measure is refused" {
   expect read("spend,back\n1,\n,yes\n", by_spend) fails Problem.no_answers
   expect read("cost,back\n1,yes\n", by_spend) fails Problem.unknown_column("spend", _)
 }
+
+const paying = Request { ..by_spend, filter: "trial = no" }
+
+test "a row comes if it passes --where, and is named by its line in the whole file" {
+  crowd = read("spend,back,trial\n1,no,yes\n2,no,FALSE\n,no,yes\n,no,no\n3,,No\n", paying)
+  expect crowd.rows.map(row => row.name) == ["line 3", "line 6"] and crowd.unplaced == 1
+  expect crowd.home == Home { test: "trial = no", failing: 2 }
+}
+
+test "a row with no answer to --where neither passes nor fails, unless the test names its mark" {
+  file = "name,spend,back,trial\nAnn,1,no,no\nBo,2,no,yes\nCy,3,no,\nDi,4,no,NA\n"
+  for (filter, came, failing, unanswered) in [
+    ("trial = no", "Ann", 1, 2),
+    ("trial != no", "Bo", 1, 2),
+    ("trial", "Bo", 1, 2),
+    ("trial = NA", "Di", 2, 1),
+  ] {
+    crowd = read(file, Request { ..by_spend, filter })
+    expect crowd.rows.map(row => row.name) == [came]
+    expect crowd.home == Home { test: filter, failing, unanswered }
+  }
+}
+
+test "nothing else is read of a row that stays home" {
+  (cells, trial) =
+    (each("£5,yes", "5%,yes", "2026-01-01,yes", "lots,yes", "5,maybe"), each("yes", ""))
+  crowd = read("spend,back,trial\n{cells},{trial}\n$1,yes,no\n{cells},{trial}\n", paying)
+  expect crowd.rows.size == 1 and crowd.samples.map(sample => sample.written) == ["$1"]
+}
+
+test "a cell that --where can't read is refused, even in a row with no value" {
+  expect read("spend,back,trial\n1,yes,yes\n,yes,maybe\n", Request {
+    ..by_spend,
+    filter: "trial",
+  }) fails Problem.bad_cell(3, "trial", "maybe", "yes or no")
+
+  expect read("spend,back\n$1,yes\n£2,no\n", Request {
+    ..by_spend,
+    filter: "spend < $2",
+  }) fails Problem.bad_cell(3, "spend", "£2", _)
+
+  expect read("spend,back,trial\n1,yes,no\n2,yes,yes,\n", paying) fails csv.ParseError {
+    line: 3,
+    ..,
+  }
+}
+
+test "--where follows --decimal-comma" {
+  request = Request { ..by_spend, filter: "spend > 1,5", mark: :comma }
+  expect names("name;spend;back\nAnn;1,25;yes\nBo;1,75;no\n", request) == ["Bo"]
+}
+
+test "the column of --where makes no difference to the guess at names" {
+  column = each("name", "Full name", "customer")
+  request = Request { ..by_spend, filter: "{column} != Bo" }
+  expect names("{column},spend,back\nAnn,1,yes\nBo,2,no\n", request) == ["Ann"]
+}
+
+test "a row that stays home has no say in whether any row has what --stand names" {
+  file = "spend,region,trial\n1,north,no\n2,south,yes\n"
+  expect read(file, Request { ..paying, stand: "region = south" }).absent?.typed == "south"
+  expect read(file, Request { ..paying, stand: "region = north", filter: "region != east" }).absent
+    is none
+}
+
+test "a file is refused if every row stays home, which isn't the same as having none" {
+  header = "spend,back,trial\n"
+  expect read(header + each("1,yes,yes\n", "1,yes,\n", ",,yes\n"), paying) fails Problem.all_home
+  expect read(header, paying) fails Problem.no_rows
+  expect read(
+    header + "1,yes,yes\n" + each("2,,no\n", ",yes,no\n"),
+    paying,
+  ) fails Problem.no_answers
+}

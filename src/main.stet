@@ -26,6 +26,7 @@ data Options {
   file: cli.FileOrDash?,      // a CSV file with a header row, or - for standard input
   by: Text?,                  // the column of numbers or dates to seat the crowd by
   stand: Text?,               // who stands: a yes/no column, or a test such as "score >= 50"
+  filter: Text?,              // only seat the rows that pass this test, such as "trial = no"
   out: cli.File?,             // where to save the SVG, in place of printing it
   name: Text?,                // the column that names people
   from: wave.Start = :low,    // the end that the wave starts from
@@ -41,6 +42,7 @@ Options is cli.Cli {
   file as "FILE",
   by as "--by COLUMN",
   stand as "--stand TEST",
+  filter as "--where TEST",
   out as "-o --out",
   name as "--name COLUMN",
   from as "--from",
@@ -70,20 +72,34 @@ fn request_of(options: Options) -> crowd.Request {
     name: options.name,
     mark: if options.decimal_comma { :comma } else { :point },
     each: options.each,
+    filter: options.filter,
+  }
+}
+
+// cli would keep the last of two, and if the option were a list, --help would say it can be
+// repeated.
+fn check_one_filter() {
+  args = Env.args()
+  named = args[..args.find_where(arg => arg == "--") else args.size]
+  if named.count(arg => arg == "--where" or arg.starts_with("--where=")) > 1 {
+    fail Refusal { message: "--where can only be given once" }
   }
 }
 
 fn explain(problem: crowd.Problem) -> Text {
   match problem {
     :no_rows => "the file has no rows"
+    :all_home => "every row stayed home, since none passes --where"
     :no_answers => "no row has both a value to be seated by and an answer"
     :too_many_crowds(count, column) =>
       "{column} makes {count.with_commas()} crowds, and --each can show {crowd.max_crowds}"
     :unknown_column(wanted, names) => "no column is called \"{wanted}\". There's {names.join(", ")}"
-    :no_column => "--stand needs to begin with a column, as in \"score >= 50\""
-    :unknown_symbol(symbol) => "--stand compares by =, !=, <, <=, > or >=, and not by \"{symbol}\""
-    :no_target => "--stand needs something to compare with, as in \"score >= 50\""
-    :unreadable_target(target) => "--stand needs a number or a date in place of \"{target}\""
+    :no_column(option) => "{option} needs to begin with a column, as in \"score >= 50\""
+    :unknown_symbol(option, symbol) =>
+      "{option} compares by =, !=, <, <=, > or >=, and not by \"{symbol}\""
+    :no_target(option) => "{option} needs something to compare with, as in \"score >= 50\""
+    :unreadable_target(option, target) =>
+      "{option} needs a number or a date in place of \"{target}\""
     :bad_cell(line, column, found, expected) =>
       "line {line}: expected {expected} for {column}, but found \"{found}\""
   }
@@ -215,6 +231,7 @@ fn run(options: Options) {
       and coats == found[0].unplaced
   }
 
+  check_one_filter()
   request = request_of(options)
   aisles = aisles_of(options, request.mark)
   out = options.out?.path()

@@ -496,6 +496,54 @@ test "a crowd's name can't add a line to the summary or the table" with scenario
   })
 }
 
+const trials = """
+  name,spend,renewed,trial
+  Ann,$10,yes,no
+  Bo,$10,no,yes
+  Cy,$10,no,TRUE
+  Dee,$20,yes,false
+  Eli,$30,no,no
+  Flo,$30,,No
+  Gus,,yes,no
+  Hal,,no,yes
+  """
+
+test "each mistake in --where is explained" with scenarios {
+  with_tool(() => {
+    for (filter, message) in [
+      ("'spend => 10'", `--where compares by =, !=, <, <=, > or >=, and not by "=>"`),
+      ("'>= 5'", `--where needs to begin with a column, as in "score >= 50"`),
+      ("'spend >'", `--where needs something to compare with, as in "score >= 50"`),
+      ("'spend > lots'", `--where needs a number or a date in place of "lots"`),
+      ("'free = no'", `no column is called "free". There's name, spend, renewed, trial`),
+      ("'name >= 18'", `line 2: expected a number for name, but found "Ann"`),
+      ("'trial = no' --where 'name != Ann'", "--where can only be given once"),
+      ("trial --by spend --where=trial", "--where can only be given once"),
+      ("'name = Zed'", "every row stayed home, since none passes --where"),
+    ] {
+      options = "--by spend --stand renewed --table -o out.svg --where {filter}"
+      expect_refusal("- {options}", message, trials)
+    }
+
+    expect read_file("out.svg") is none
+    expect_refusal(
+      "- --by spend --stand renewed --where 'age >= 18'",
+      `line 3: expected a number for age, but found "teen"`,
+      "name,spend,renewed,age\nAnn,$10,yes,30\nBo,$20,no,teen\n",
+    )
+  })
+}
+
+test "a mistake in --stand is still put down to --stand" with scenarios {
+  with_tool(() => {
+    expect_refusal(
+      "- --by spend --stand 'spend >' --where trial",
+      `--stand needs something to compare with, as in "score >= 50"`,
+      trials,
+    )
+  })
+}
+
 test "the picture never replaces the file" with scenarios {
   with_tool(() => {
     expect_refusal("in.csv --by spend --stand back -o ./in.csv", "--out would replace the CSV file")
