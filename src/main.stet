@@ -223,7 +223,10 @@ fn run(options: Options) {
   // The picture, the table and the summary are all of those waves and those coats.
   claim before grid.draw(shown, _, _) { last outcome.of_parts returned found and shown == found }
   claim before scoresheet.write(shown) { last outcome.of_parts returned found and shown == found }
-  claim before summary_of(shown, _, _) { last outcome.of_parts returned found and shown == found }
+  claim before summary_of(shown, _, _, _) {
+    last outcome.of_parts returned found and shown == found
+  }
+
   claim before picture.draw(drawn, coats, _) {
     last outcome.of_parts returned found
       and found.size == 1
@@ -242,7 +245,7 @@ fn run(options: Options) {
   }
 
   bands.check(aisles, whole.samples) catch e { fail refuse_aisle(e) }
-  absent = copy whole.absent
+  (absent, home) = (copy whole.absent, copy whole.home)
   rules = outcome.Rules { start: options.from, count: options.sections, aisles }
   outcomes = outcome.of_parts(split.into_parts(whole), rules)
   if out is not none or not options.table {
@@ -255,7 +258,9 @@ fn run(options: Options) {
     io.with_stdout(add => add(sheet)) catch reason { fail LostTable { reason } }
   }
 
-  for line in summary_of(outcomes, request, absent) { io.print_error(system.unquoted_line(line)) }
+  for line in summary_of(outcomes, request, absent, home) {
+    io.print_error(system.unquoted_line(line))
+  }
 }
 
 fn picture_of(outcomes: [outcome.Outcome], request: crowd.Request) -> Text {
@@ -267,9 +272,10 @@ fn summary_of(
   outcomes: [outcome.Outcome],
   request: crowd.Request,
   absent: crowd.Absent?,
+  home: crowd.Home,
 ) -> List<Text> {
-  if request.each is not none { return story.summary_of_crowds(outcomes, absent) }
-  story.summary(outcomes[0].rolled, outcomes[0].unplaced, absent)
+  if request.each is not none { return story.summary_of_crowds(outcomes, absent, home) }
+  story.summary(outcomes[0].rolled, outcomes[0].unplaced, absent, home)
 }
 
 fn main() -> u8 {

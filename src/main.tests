@@ -1,6 +1,7 @@
 // These tests run the real main on a simulated machine.
 import server/scenarios { CommandResult, read_file, run_command }
 import ./helpers
+import ./question
 import ./ruler
 
 const customers = """
@@ -507,6 +508,124 @@ const trials = """
   Gus,,yes,no
   Hal,,no,yes
   """
+
+test "the rows that stay home are in neither the table nor the count, but follow it"
+    with scenarios {
+  with_tool(() => {
+    summary = expect_table(trials, "--by spend --stand renewed --where 'trial = no'", [
+      ",$10 to $20,2,0,0,alive",
+      ",$30,0,1,1,dies",
+      ",,0,0,1,",
+    ])
+
+    expect summary[1..] == [
+      "5 rows: 2 standing, 1 seated, 1 with no answer, 1 with no value to seat them by.",
+      `3 rows stayed home, failing "trial = no".`,
+    ]
+  })
+}
+
+test "one row can stay home, with cells that would have been refused" with scenarios {
+  file = "spend,renewed,joined\n£5,maybe,2025-12-31\n$10,yes,2026-01-01\n$20,no,2026-03-04\n"
+    + "$30,yes,2026-02-01\n"
+  options = "--by spend --stand renewed --where 'joined>=2026-01-01' --sections 3"
+  with_tool(() => {
+    summary =
+      expect_table(file, options, [",$10,1,0,0,alive", ",$20,0,1,0,dies", ",$30,1,0,0,dead"])
+    expect summary[2..] == [
+      `1 row stayed home, failing "joined>=2026-01-01".`,
+      "The loneliest one standing is line 5, at $30.",
+    ]
+  })
+}
+
+test "the summary says so even if no row stays home" with scenarios {
+  file = "name,spend,renewed\nAnn,$10,no\nBo,$99.99,yes\n"
+  options = "--by spend --stand renewed --where 'spend < $100' --from high"
+  with_tool(() => {
+    summary = expect_table(file, options, [",$99.99,1,0,0,alive", ",$10,0,1,0,dies"])
+    expect summary[2..] == [`0 rows stayed home, failing "spend < $100".`]
+  })
+}
+
+test "a row that stays home makes no crowd, and spells none" with scenarios {
+  file = "name,spend,renewed,plan,active\nAnn,$10,no,BASIC,no\n"
+    + List.filled_by(11, at => "P{at + 1},$10,yes,old{at + 1},no\n").join("")
+    + "Bo,$10,yes,basic,yes\nCy,$30,no,Basic,yes\nDee,$45,yes,pro,yes\n"
+  options = "--by spend --stand renewed --where active --each plan --aisle '$30'"
+  with_tool(() => {
+    summary = expect_table(file, options, [
+      "basic,under $30,1,0,0,alive",
+      "basic,$30 and up,0,1,0,dies",
+      "pro,$30 and up,1,0,0,alive",
+    ])
+
+    expect summary[4..]
+      == ["3 rows: 2 standing, 1 seated.", `12 rows stayed home, failing "active".`]
+  })
+}
+
+test "those at home come before the other notes, and don't make the groups larger" with scenarios {
+  file = "v,ok,paid\n" + "1,a,yes\n".repeat(1001) + "1,b,no\n".repeat(1240) + "1,b,\n"
+  with_tool(() => {
+    summary = summary_for(file, "--stand 'ok = b' --where PAID {each("", "--each ok")}")
+    lines = summary.lines().last_items(5)
+    expect summary.count("stayed home") == 2
+      and lines[..3] == [
+        "1,001 rows: 0 standing, 1,001 seated.",
+        `1,240 rows stayed home, failing "PAID".`,
+        `1 row stayed home, with no answer to "PAID".`,
+      ]
+
+    expect lines[3].starts_with("Each figure is up to 2 rows")
+    expect lines[4] == `No row has "b" for ok.`
+  })
+}
+
+// A member whose answer to --where is `admission`.
+data Guest { member: helpers.Member, admission: question.Answer }
+
+test "the rows that pass are treated just as in a file of their own" (
+  guests: List<Guest>,
+  by_plan: Bool,
+  from_high: Bool,
+) with scenarios {
+  file = helpers.file_of_members(guests.map(guest => guest.member))
+  var whole = "name,plan,spend,back,paid\n"
+  for at, line in file.lines()[1..] {
+    whole.add("{line},{["yes", "no", ""][Int(guests[at].admission)]}\n")
+  }
+
+  came = guests.filter(guest => guest.admission is :stands).map(guest => guest.member)
+  layout = each("", "--sections 3", "--aisle 9 --aisle 20")
+  options = "- --by spend --stand back --table {layout} --from {if from_high { "high" } else { "low" }}"
+    + if by_plan { " --each plan" } else { "" }
+  with_tool(() => {
+    if came.is_empty() and not guests.is_empty() {
+      expect_refusal(
+        "{options} --where paid",
+        "every row stayed home, since none passes --where",
+        whole,
+      )
+      return
+    }
+
+    filtered = run_command("{options} --where paid", input: whole)
+    alone = run_command(options, input: helpers.file_of_members(came))
+    expect filtered.exit_code == alone.exit_code and filtered.stdout == alone.stdout
+    expect filtered.stderr.lines().filter(line => not line.contains("stayed home"))
+      == alone.stderr.lines()
+    if filtered.exit_code != 0 { return }
+    for (admission, ending) in [
+      (question.Answer.sits, "failing"),
+      (question.Answer.missing, "no answer"),
+    ] {
+      line = filtered.stderr.lines()
+        .first_where(each => each.contains("stayed home") and each.contains(ending))
+      expect (line else "0").cut(' ').0 == "{guests.count(guest => guest.admission == admission)}"
+    }
+  })
+}
 
 test "each mistake in --where is explained" with scenarios {
   with_tool(() => {

@@ -1,7 +1,7 @@
 // Puts what the wave did into words.
 import unicode
 import ./bands
-import ./crowd
+import ./crowd { Home }
 import ./figures
 import ./outcome { Outcome }
 import ./sections { Section, Tally }
@@ -68,6 +68,21 @@ fn counted(total: Tally, unplaced: Size) -> Text {
   "{(total.answered() + total.missing + unplaced).with_noun("row", "rows")}: {counts.join(", ")}."
 }
 
+// The lines that follow the count of rows. Without --where, there are none.
+pub fn stayed_home(home: Home) -> List<Text> {
+  test = home.test else return []
+  var lines: List<Text> = [
+    "{home.failing.with_noun("row", "rows")} stayed home, failing \"{test}\".",
+  ]
+  if home.unanswered > 0 {
+    lines.push(
+      "{home.unanswered.with_noun("row", "rows")} stayed home, with no answer to \"{test}\"."
+    )
+  }
+
+  lines
+}
+
 // Returns none if every figure is one row.
 pub fn grouping(group: Size) -> Text? {
   if group == 1 { return none }
@@ -81,21 +96,32 @@ fn is_backward(rolled: Wave) -> Bool {
   rolled.flop == 0 and last.answered() > 0 and not last.is_below_half()
 }
 
-pub fn summary(rolled: Wave, unplaced: Size, absent: crowd.Absent? = none) -> List<Text> {
-  note = grouping(figures.group_size(rolled.rows.size + unplaced))
-  var lines = crowd_lines(rolled, unplaced, note)
+pub fn summary(
+  rolled: Wave,
+  unplaced: Size,
+  absent: crowd.Absent? = none,
+  home: Home = Home {},
+) -> List<Text> {
+  var notes = stayed_home(home)
+  if grouping(figures.group_size(rolled.rows.size + unplaced)) is some(note) { notes.push(note) }
+  var lines = crowd_lines(rolled, unplaced, notes)
   if absent is some(named) { lines.push(absence(named)) }
   lines
 }
 
-// The summary for --each. Its two notes are about the whole file.
-pub fn summary_of_crowds(outcomes: [Outcome], absent: crowd.Absent?) -> List<Text> {
+// The summary for --each. Its notes are about the whole file.
+pub fn summary_of_crowds(
+  outcomes: [Outcome],
+  absent: crowd.Absent?,
+  home: Home = Home {},
+) -> List<Text> {
   var lines = List<Text>()
   for each in outcomes {
-    for line in crowd_lines(each.rolled, each.unplaced, none) { lines.push("{each.name}: {line}") }
+    for line in crowd_lines(each.rolled, each.unplaced, []) { lines.push("{each.name}: {line}") }
   }
 
   lines.push(census_of_crowds(outcomes))
+  lines.append(stayed_home(home))
   if grouping(outcome.group_size(outcomes)) is some(note) { lines.push(note) }
   if absent is some(named) { lines.push(absence(named)) }
   lines
@@ -103,10 +129,10 @@ pub fn summary_of_crowds(outcomes: [Outcome], absent: crowd.Absent?) -> List<Tex
 
 fn absence(named: crowd.Absent) -> Text { "No row has \"{named.typed}\" for {named.column}." }
 
-fn crowd_lines(rolled: Wave, unplaced: Size, grouping_note: Text?) -> List<Text> {
+fn crowd_lines(rolled: Wave, unplaced: Size, count_notes: [Text]) -> List<Text> {
   if rolled.sections.is_empty() { return ["{headline(rolled)}.", census(rolled, unplaced)] }
   var lines: List<Text> = ["{headline(rolled)}. {evidence(rolled)}", census(rolled, unplaced)]
-  if grouping_note is some(note) { lines.push(note) }
+  lines.extend(count_notes)
   if rolled.loneliest is some(at) {
     lines.push(
       "The loneliest one standing is {rolled.rows[at].name}, at {rolled.rows[at].written}."
