@@ -3,7 +3,7 @@ import markup
 import ./bowl { Area, Point }
 import ./caption
 import ./clay
-import ./crowd
+import ./crowd { Home }
 import ./outcome { Outcome }
 import ./paragraph { Paragraph }
 import ./picture
@@ -21,7 +21,12 @@ data Cell { width: F64, scale: F64, zoom: F64 }
 
 fn Cell.room(self) -> F64 { @width * 0.84 }
 
-pub fn draw(outcomes: [Outcome], request: crowd.Request, column: Str) -> Text {
+pub fn draw(
+  outcomes: [Outcome],
+  request: crowd.Request,
+  column: Str,
+  home: Home = Home {},
+) -> Text {
   group = outcome.group_size(outcomes)
   columns = if outcomes.size <= 4 { min(outcomes.size, 2) } else { 3 }
   scale = 1.0 / F64(columns)
@@ -30,13 +35,14 @@ pub fn draw(outcomes: [Outcome], request: crowd.Request, column: Str) -> Text {
   for line in outcomes.chunks(columns) { parts.push(side_by_side(line, cell, group, edit y)) }
 
   (title, census) = (story.title_of_crowds(column), story.census_of_crowds(outcomes))
-  footer = caption.shared_footer(y, census, group)
+  footer = caption.shared_footer(y, census, home, group)
   header = caption.title(title, "#5b468e", request, outcomes[0].rolled.start)
   headlines = outcomes.map(each => "{each.name}: {story.headline(each.rolled)}.").join(" ")
+  counts = story.counts(census, home).join(" ")
 
   // The clay's filters reach down as far as the page is high, but in a stadium's own units.
   height = max(footer.bottom, caption.stadium_room)
-  picture.page(title, "{headlines} {census}", height, "{header}\n{parts}{footer.drawing}")
+  picture.page(title, "{headlines} {counts}", height, "{header}\n{parts}{footer.drawing}")
 }
 
 // Draws one line of the grid, with its stadiums level, and moves `y` past it.

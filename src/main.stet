@@ -221,13 +221,13 @@ fn run(options: Options) {
   }
 
   // The picture, the table and the summary are all of those waves and those coats.
-  claim before grid.draw(shown, _, _) { last outcome.of_parts returned found and shown == found }
+  claim before grid.draw(shown, _, _, _) { last outcome.of_parts returned found and shown == found }
   claim before scoresheet.write(shown) { last outcome.of_parts returned found and shown == found }
   claim before summary_of(shown, _, _, _) {
     last outcome.of_parts returned found and shown == found
   }
 
-  claim before picture.draw(drawn, coats, _) {
+  claim before picture.draw(drawn, coats, _, _) {
     last outcome.of_parts returned found
       and found.size == 1
       and drawn == found[0].rolled
@@ -249,7 +249,7 @@ fn run(options: Options) {
   rules = outcome.Rules { start: options.from, count: options.sections, aisles }
   outcomes = outcome.of_parts(split.into_parts(whole), rules)
   if out is not none or not options.table {
-    svg = picture_of(outcomes, request)
+    svg = picture_of(outcomes, request, home)
     io.save_or_print(out, add => add(svg))
   }
 
@@ -263,9 +263,9 @@ fn run(options: Options) {
   }
 }
 
-fn picture_of(outcomes: [outcome.Outcome], request: crowd.Request) -> Text {
-  if request.each is some(column) { return grid.draw(outcomes, request, column) }
-  picture.draw(outcomes[0].rolled, outcomes[0].unplaced, request)
+fn picture_of(outcomes: [outcome.Outcome], request: crowd.Request, home: crowd.Home) -> Text {
+  if request.each is some(column) { return grid.draw(outcomes, request, column, home) }
+  picture.draw(outcomes[0].rolled, outcomes[0].unplaced, request, home)
 }
 
 fn summary_of(

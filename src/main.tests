@@ -582,6 +582,30 @@ test "those at home come before the other notes, and don't make the groups large
   })
 }
 
+test "the picture has the summary's line once, and only draws those who came" with scenarios {
+  options = "- --by spend --stand renewed {each("", "--each renewed")}"
+  (filter, failing, came) = each(
+    ("trial  =  NO", "3 rows", "Ann Dee Eli Flo"),
+    ("name != <b>&", "0 rows", "Ann Bo Cy Dee Eli Flo"),
+  )
+
+  line = "{failing} stayed home, failing \"{filter}\"."
+  with_tool(() => {
+    result = run_command("{options} --where '{filter}'", input: trials)
+    expect result.stderr.lines().has(line)
+    page = ruler.elements_of(result.stdout)
+    said = page.filter(each => each.words.contains("stayed home"))
+    expect said.size == 2 and said[0].is_a("desc") and said[0].words.ends_with(" {line}")
+    expect said[1].is_a("text") and said[1].words == line
+
+    figures = page.filter(each => each.is_a("title") and each.words.contains(", $"))
+    expect figures.map(title => "{title.words.cut(',').0}").sorted().join(" ") == came
+
+    plain = run_command(options, input: trials)
+    expect not plain.stdout.contains("stayed home") and not plain.stderr.contains("stayed home")
+  })
+}
+
 // A member whose answer to --where is `admission`.
 data Guest { member: helpers.Member, admission: question.Answer }
 

@@ -2,7 +2,7 @@
 import markup
 import ./bowl
 import ./caption
-import ./crowd
+import ./crowd { Home }
 import ./figures
 import ./labels
 import ./ribbon
@@ -15,9 +15,9 @@ const materials: Html = embed "art/materials.svg"
 const shapes: Html = embed "art/spectators.svg"
 const font = "'Arial Rounded MT Bold', Nunito, 'Trebuchet MS', 'DejaVu Sans', sans-serif"
 
-pub fn draw(rolled: Wave, unplaced: Size, request: crowd.Request) -> Text {
+pub fn draw(rolled: Wave, unplaced: Size, request: crowd.Request, home: Home = Home {}) -> Text {
   group = figures.group_size(rolled.rows.size + unplaced)
-  footer = caption.footer(rolled, unplaced, group)
+  footer = caption.footer(rolled, unplaced, home, group)
   body: Html = """
     {caption.header(rolled, request)}
     <g transform='translate(0 {caption.header_room})'>
@@ -26,7 +26,8 @@ pub fn draw(rolled: Wave, unplaced: Size, request: crowd.Request) -> Text {
     {footer.drawing}
     """
 
-  description = "{story.evidence(rolled)} {story.census(rolled, unplaced)}"
+  counts = story.counts(story.census(rolled, unplaced), home).join(" ")
+  description = "{story.evidence(rolled)} {counts}"
   page(story.headline(rolled), description, footer.bottom, body)
 }
 

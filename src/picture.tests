@@ -1,3 +1,4 @@
+import ./clay
 import ./helpers { Small, row, rows_of, sorted_rows }
 import ./question { Answer }
 import ./ruler
@@ -77,6 +78,26 @@ test "the caption says what was asked, and accounts for every row" {
   expect not svg.contains("Each figure is up to")
 }
 
+test "the lines for those at home have room of their own in the caption, however long the test" {
+  (typed, unplaced) = (each("paid", "note != " + "very long ".repeat(30) + "end"), each(0, 2))
+  home = Home { test: typed, failing: 1240, unanswered: 2 }
+  page = ruler.elements_of(draw(wave.roll(rows_of("YYn?"), :low, 2), unplaced, request, home))
+  first = page.find_where(each => each.words.starts_with("{4 + unplaced} rows: "))
+  lines = page[(first else panic("it has a count"))..].filter(each => each.is_a("text"))
+  expect lines[1..4].map(line => line.words) == [
+    "1,240 rows stayed home, failing \"{typed}\".",
+    "2 rows stayed home, with no answer to \"{typed}\".",
+    "Each figure is one row.",
+  ]
+
+  slab = page.last_where(each => each.is_a("rect")) else panic("the caption has a slab")
+  for at, line in lines {
+    expect at == 0 or line.center().y - lines[at - 1].center().y > 40.0
+    expect line.center().y + 20.0 < slab.center().y + slab.number("height") / 2.0
+    expect clay.text_width(line.words, line.number("font-size")) < slab.number("width")
+  }
+}
+
 test "grouping is stated as soon as it begins, counting the coats outside" {
   (seated, unplaced, group) =
     each((1000, 0, 1), (1001, 0, 2), (990, 10, 1), (990, 11, 2), (3, 2000, 5))
@@ -100,7 +121,8 @@ test "nothing in the file changes the shape of the markup" (extra: Text) {
 // Puts the text in each place that the file or the command line can reach.
 fn drawn_with(text: Str) -> Text {
   rows = rows_of("YYYnYn").map(each => crowd.Row { ..each, written: text, name: text })
-  draw(wave.roll(rows, :low, 2), 1, crowd.Request { by: text, stand: text })
+  home = Home { test: text, failing: 1, unanswered: 1 }
+  draw(wave.roll(rows, :low, 2), 1, crowd.Request { by: text, stand: text }, home)
 }
 
 fn outline(svg: Str) -> List<(Size, Text)> {

@@ -68,8 +68,11 @@ fn counted(total: Tally, unplaced: Size) -> Text {
   "{(total.answered() + total.missing + unplaced).with_noun("row", "rows")}: {counts.join(", ")}."
 }
 
+// The picture's lines that account for every row of the file.
+pub fn counts(census: Str, home: Home) -> List<Text> { ["{census}"] + stayed_home(home) }
+
 // The lines that follow the count of rows. Without --where, there are none.
-pub fn stayed_home(home: Home) -> List<Text> {
+fn stayed_home(home: Home) -> List<Text> {
   test = home.test else return []
   var lines: List<Text> = [
     "{home.failing.with_noun("row", "rows")} stayed home, failing \"{test}\".",
