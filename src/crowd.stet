@@ -81,7 +81,13 @@ pub fn read(text: Str, request: Request) -> Crowd {
     last read_rows returned listed
       and is_permutation(result.rows, listed.rows)
       and result.unplaced == listed.unplaced
+      and result.home == listed.home
   }
+
+  // Nobody stays home without --where, and with it, the test is kept for the lines that say so.
+  claim if succeeds { result.home.test == request.filter }
+  claim if succeeds and request.filter is none { result.home == Home {} }
+  claim before read_rows(_, columns, _) { (columns.filter is none) == (request.filter is none) }
 
   separator = csv.guess_separator(text)
   strict = csv.repair(text, separator, csv.Leniency { allow_lone_cr: true })
@@ -113,11 +119,28 @@ pub fn read(text: Str, request: Request) -> Crowd {
 
 // Returns the rows in the file's order.
 fn read_rows(edit reader: csv.Reader, columns: Columns, request: Request) -> Crowd {
-  // Each record becomes a row or is unplaced. The reader's last call finds the end of the file.
+  // Each record becomes a row, is unplaced or stays home. The reader's last call finds the end of
+  // the file.
   claim if succeeds {
-    result.rows.size + result.unplaced == csv.Reader.next.calls.size - 1
+    result.rows.size + result.unplaced + result.home.failing + result.home.unanswered
+        == csv.Reader.next.calls.size - 1
       and last csv.Reader.next returned false
   }
+
+  // Each record is asked once, and is counted by its answer, so a missing one isn't a failure.
+  claim if succeeds {
+    admission_of.calls.size == csv.Reader.next.calls.size - 1
+      and result.home.failing == admission_of.calls.count(call => call.result == Answer.sits)
+      and result.home.unanswered == admission_of.calls.count(call => call.result == Answer.missing)
+  }
+
+  claim before admission_of(_, asked) { asked == columns }
+  claim if succeeds { result.home.test == request.filter }
+  claim if succeeds and columns.filter is none { result.home.failing + result.home.unanswered == 0 }
+
+  // A row that stays home can't make a crowd, or take a seat.
+  claim before Roster.enroll(_, _, _) { last admission_of returned :stands }
+  claim before answer_of(_, asked) { last admission_of returned :stands and asked == columns }
 
   claim if succeeds and columns.each is none { result.entries.is_empty() }
   claim if succeeds and columns.each is not none {
@@ -129,14 +152,14 @@ fn read_rows(edit reader: csv.Reader, columns: Columns, request: Request) -> Cro
 
   // Each row has the answer that the question gave, so a missing one can't become a no.
   claim if succeeds {
-    result.rows.size == question.Question.ask.calls.size
-      and every at, row in result.rows { question.Question.ask.calls[at].result == row.answer }
+    result.rows.size == answer_of.calls.size
+      and every at, row in result.rows { answer_of.calls[at].result == row.answer }
   }
 
   var rows = List<Row>(), unplaced = 0, kind: cell.Kind? = none, samples = List<Sample>()
   var crowds = Roster.new(), home = Home { test: request.filter }
   while reader.next() {
-    invariant rows.size + unplaced == csv.Reader.next.calls.size
+    invariant rows.size + unplaced + home.failing + home.unanswered == csv.Reader.next.calls.size
 
     // This comes first, since no other cell of a row that stays home may be read.
     admission = admission_of(reader, columns)
@@ -165,7 +188,7 @@ fn read_rows(edit reader: csv.Reader, columns: Columns, request: Request) -> Cro
       samples.push(Sample { value, written })
     }
 
-    answer = ask(reader, columns.question)
+    answer = answer_of(reader, columns)
     name = name_of(reader, columns.name)
     rows.push(Row { key: value.key, written, name, answer, crowd: u32(number) })
   }
@@ -175,7 +198,21 @@ fn read_rows(edit reader: csv.Reader, columns: Columns, request: Request) -> Cro
 
 // The current row's answer to --where. Without that option, every row passes.
 fn admission_of(reader: csv.Reader, columns: Columns) -> Answer {
+  claim if columns.filter is none { succeeds and result is :stands }
+  claim if succeeds and columns.filter is some(filter) {
+    result == filter.ask(reader.row[filter.column])
+  }
+
   if columns.filter is some(filter) { ask(reader, filter) } else { :stands }
+}
+
+// The current row's answer to --stand.
+fn answer_of(reader: csv.Reader, columns: Columns) -> Answer {
+  claim if succeeds {
+    result == columns.question.ask(reader.row[columns.question.column])
+  }
+
+  ask(reader, columns.question)
 }
 
 fn ask(reader: csv.Reader, asked: Question) -> Answer {

@@ -234,6 +234,12 @@ fn run(options: Options) {
       and coats == found[0].unplaced
   }
 
+  // The picture and the summary are both told of the same rows at home, as they were counted.
+  claim before read_crowd(_, request) { request.filter == options.filter }
+  claim before grid.draw(_, _, _, home) { last read_crowd returned read and home == read.home }
+  claim before picture.draw(_, _, _, home) { last read_crowd returned read and home == read.home }
+  claim before summary_of(_, _, _, home) { last read_crowd returned read and home == read.home }
+
   check_one_filter()
   request = request_of(options)
   aisles = aisles_of(options, request.mark)
