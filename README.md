@@ -18,6 +18,7 @@ The example is a made-up match crowd, whose singing dies at £58.
 | `FILE` | UTF-8, with a header row, separated by commas, semicolons, tabs or bars. `-` is standard input |
 | `--by COLUMN` | Seats the crowd by numbers (`12`, `$1,200.50`, `45%`) or dates (`2026-12-31`) |
 | `--stand TEST` | A column of yes/no, true/false or 1/0, or a comparison by `=`, `!=`, `<`, `<=`, `>` or `>=`, as in `"score >= 50"` |
+| `--where TEST` | Leaves out the rows that don't pass one test, written as for `--stand` |
 | `--from high` | Starts the wave at the armchairs, for something that's true of high values |
 | `--sections N` | At most N sections, up to 24. By default there are 2 to 12, by the size of the crowd, and one more for a break near an end |
 | `--each COLUMN` | Gives each value in the column its own stadium, for up to 12 crowds |
@@ -30,6 +31,22 @@ The railing is 50% and each post is 100%, at one scale all around. A missing ans
 counts toward no share. Over 1,000 rows, a figure stands for a group, and the picture says how many.
 It exits with 2 for a mistake in the options or the file, and 1 if the picture or the table can't be
 written.
+
+## Leaving rows out
+    out/wave plans.csv --by spend --stand renewed --where "trial = no" -o paying.svg
+
+A row that fails `--where` stays home. It isn't drawn, it's in neither the table nor the count of
+rows, and its other cells aren't read. The rest get the wave that they'd get in a file of their own,
+though one that's named by its line keeps its line in the whole file. A row whose cell is missing,
+such as a blank or `NA`, stays home too, but is counted apart. The picture and the summary say so
+after the count of rows, and only have the second line if there are such rows:
+
+    1,240 rows stayed home, failing "trial = no".
+    38 rows stayed home, with no answer to "trial = no".
+
+With `--each`, those lines come once, and a row that stays home neither makes a crowd nor spells one.
+A second `--where` is refused, and so is a cell that its test can't read, or a file in which every row
+stays home.
 
 ## Comparing crowds
     out/wave plans.csv --by spend --stand renewed --each plan --aisle '$30' --aisle '$60' --table -o plans.svg
@@ -73,16 +90,20 @@ after the aisle, and no other aisle moves. With `--sections` or `--aisle`, none 
 ## What's proved
 These hold for every input, in a run that finishes. That it never crashes is only tested.
 
-- **Every row is counted once.** The rows that are seated and those with no value add up to the
-  records that the CSV reader gives, and sorting loses none. The sections take each seated row
-  exactly once, and count its answer correctly. Those sections and that count of rows with no value
-  are what's handed over to the picture, the table and the summary. Splitting the file into records,
-  taking the right cells from each, and telling which rows have no value, are only tested.
-- **Every row is in exactly one crowd, and no other crowd can move its wave.** Each crowd has just
-  the rows that were marked as its own, and its sections, flag and loneliest come from those rows and
-  the options alone. It has no sections just when none of them has an answer. The crowds' counts of
-  lost property add up to the file's. Telling which crowd a cell names, whose lost property a row is,
-  and the crowds' order, are only tested.
+- **Every row is counted once.** The rows that are seated, those with no value and those that stay
+  home add up to the records that the CSV reader gives, and sorting loses none. The sections take each
+  seated row exactly once, and count its answer correctly. Those sections and that count of rows with
+  no value are what's handed over to the picture, the table and the summary. Splitting the file into
+  records, taking the right cells from each, and telling which rows have no value, are only tested.
+- **Only a row that passes `--where` is seated, or makes a crowd.** Those that fail and those with no
+  answer are each counted exactly, and the picture and the summary are handed those counts. Without
+  `--where`, no row stays home. That the rest get the wave of a file of their own, and that no other
+  cell of a row at home is read, are only tested.
+- **Every row that doesn't stay home is in exactly one crowd, and no other crowd can move its wave.**
+  Each crowd has just the rows that were marked as its own, and its sections, flag and loneliest come
+  from those rows and the options alone. It has no sections just when none of them has an answer. The
+  crowds' counts of lost property add up to the file's. Telling which crowd a cell names, whose lost
+  property a row is, and the crowds' order, are only tested.
 - **With `--aisle`, the sections are the bands that have rows.** No aisle runs through a section, and
   there's one between any two. A value that equals an aisle is in the higher band, from either end.
   Reading and refusing aisles, and naming the bands, are only tested.
@@ -139,6 +160,7 @@ measure it:
 - With `--each`, the stadiums are one size, and a share is the same height in all. Each row is drawn
   in its own crowd, and a figure is as many rows in each. A name or a headline is at least 20 pixels
   high when the picture is 1,600 wide.
+- With `--where`, the lines for those at home are there once, in the summary's words.
 - Nothing in the file can become markup.
 
 Other tests check that the picture, the summary and the table agree, and that the labels' places
