@@ -80,6 +80,8 @@ pub fn divide(rows: [Row], wanted: Count) -> List<Section> {
     size = if has_few_values { 1 } else { (rows.size - from).ceil_div(wanted - sections.size) }
     to = nearest_break(rows, from, from + size)
     prove if has_few_values { has_one_value(rows, from, to) }
+
+    // The section uses up just one value, so those that are left can still have a section each.
     proof if has_few_values { one_value_fewer(rows, from, to) }
     sections.push(Section { from, to, tally: tally(rows[from..to]) })
     from = to
