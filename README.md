@@ -88,63 +88,65 @@ and they're **at least four in five** of those in that piece who answered. The w
 after the aisle, and no other aisle moves. With `--sections` or `--aisle`, none is added.
 
 ## What's proved
-These hold for every input, in a run that finishes. That it never crashes is only tested.
+The proofs cover the middle of the job: from the values and answers that were read, to the counts,
+sections and heights that are handed over to be drawn. Both ends are only tested, for every rule
+below:
+- **Reading.** That's splitting the file into rows, finding the columns and tests that the options
+  name, and understanding a cell as a number, a date, a yes, a no, a missing mark or a crowd's name.
+  It includes every comparison, even `= no`, so **whether a row passes `--stand` or `--where` is only
+  tested**. So is reading the aisles, and refusing unlike units.
+- **Writing.** That's all of the drawing, and the text of the summary and the table.
 
-- **Every row is counted once.** The rows that are seated, those with no value and those that stay
-  home add up to the records that the CSV reader gives, and sorting loses none. The sections take each
-  seated row exactly once, and count its answer correctly. Those sections and that count of rows with
-  no value are what's handed over to the picture, the table and the summary. Splitting the file into
-  records, taking the right cells from each, and telling which rows have no value, are only tested.
+The rules hold in every run that succeeds. That the program never crashes, and never refuses a good
+file, is only tested.
+
+- **Every row is counted once.** It's in the bowl, in lost property if it has no seating value, or at
+  home. Each row in the bowl is in exactly one section, which counts its answer correctly. The
+  picture, the table and the summary are all handed those sections and that lost property.
 - **Only a row that passes `--where` is seated, or makes a crowd.** Those that fail and those with no
   answer are each counted exactly, and the picture and the summary are handed those counts. Without
   `--where`, no row stays home. That the rest get the wave of a file of their own, and that no other
   cell of a row at home is read, are only tested.
 - **Every row that doesn't stay home is in exactly one crowd, and no other crowd can move its wave.**
-  Each crowd has just the rows that were marked as its own, and its sections, flag and loneliest come
-  from those rows and the options alone. It has no sections just when none of them has an answer. The
-  crowds' counts of lost property add up to the file's. Telling which crowd a cell names, whose lost
-  property a row is, and the crowds' order, are only tested.
+  A crowd's sections, flag and loneliest come from its own rows and the options alone. It has no
+  sections just when nobody in its bowl answered. The crowds' lost property adds up to the file's,
+  but whose it is, and the crowds' order, are only tested.
 - **With `--aisle`, the sections are the bands that have rows.** No aisle runs through a section, and
   there's one between any two. A value that equals an aisle is in the higher band, from either end.
-  Reading and refusing aisles, and naming the bands, are only tested.
 - **The table's counts add up** to each crowd's standing, seated and coats. Each section has a line
-  with its own counts, which says `dies` just at the flop and `dead` just after it. Writing the lines
-  as CSV is only tested.
-- **A missing answer isn't a no.** An answer is missing just when its cell is recognized as a missing
-  mark that the test doesn't name. When the test is just a column, only a yes stands and only a no
-  sits. Each seated row keeps the answer that it gave, and one that can't be read stops the run.
-  Reading the test, recognizing marks, words, numbers and dates, refusing unlike units, and the
-  comparisons (even `= no`), are only tested.
-- **The crowd is in order** of the values that were read, and equal values are never in different
-  sections. The lowest of several sections gets benches, the highest gets armchairs, and none is
-  barer than a lower one. That shuffling the file leaves the flag where it is, is only tested.
-- **Without `--aisle`, there are at most as many sections as were asked for,** and at least two if
-  the count and the values allow. If there are no more values than sections, each has its own.
-  Otherwise each section in turn is as near to an equal share of the remaining rows as ties allow.
-  Then just the aisle before the flop moves, to where those standing have their greatest lead. The
-  default count is only tested.
+  with its own counts, which says `dies` only at the flop, and `dead` for every section after it.
+- **A missing mark, such as a blank or `NA`, isn't a no.** It gives no answer, unless the test names
+  that mark, and every other cell either gives an answer or stops the run. When the test is just a
+  column, only a yes stands and only a no sits. Each row in the bowl keeps the answer that it gave.
+- **The crowd is in order,** and equal values are never in different sections. The lowest of several
+  sections gets benches, the highest gets armchairs, and none is barer than a lower one. That
+  shuffling the file leaves the flag where it is, is only tested.
+- **Without `--aisle`, the sections start out even.** There are no more than `--sections` asks for,
+  and at least two if it and the values allow. If there are no more values than sections, each has
+  its own. Otherwise each section in turn is as near to an equal share of the remaining rows as ties
+  allow. The default number of sections is only tested.
+- **Only the aisle before the flop then moves.** It stays within the two sections beside it, and goes
+  where those standing have their greatest lead. That never changes which section the wave dies in.
 - **An aisle is added just when there's a break near an end,** by the limits above, and never with
   `--sections` or `--aisle`. The wave dies just after it, and every other section stays as it was.
 - **The wave dies in the first section where fewer than half of those who answered stand,** and
-  survives if there's none. Moving the aisle doesn't change which section that is.
-- **The flag's value is that of the first person in that section who answered.** Writing it on the
-  flag and in the headline is only tested.
-- **The loneliest is named** just when someone stands in the section of the flop or beyond. They're
-  one of those people, and none of the others has more sitting between them and the nearest person
-  standing. Breaking a tie is only tested.
+  survives if there's none.
+- **The flag's value is that of the first person in that section who answered.**
+- **The loneliest is picked** just when someone stands in the section of the flop or beyond. They're
+  one of those people, and none of the others has more people sitting between them and the nearest
+  person standing. Breaking a tie is only tested.
 - **However rows are grouped,** a section's figures are in order and add up to its standing, seated
   and missing rows. None is more than a group, and the loneliest has one alone. The coats in lost
   property add up to the rows with no value.
-- **A section's height is its share of a post,** rounded down to 1/1700, and is below the railing
-  just when the share is below half.
-
-The proofs stop before anything is drawn or put into words.
+- **The height that's worked out for a section is its share of a post,** rounded down to 1/1700. It's
+  below the railing just when the share is below half.
 
 ## What's checked on each run
 `-o` is refused if it's the input file, or holds the same bytes. A pipe doesn't say which file it
-comes from, so with a pipe or `-`, `-o` only replaces a file that's empty or begins like an SVG. It's
-proved that no file is written unless it has passed that check, and that the check lets none of
-those files through, whatever its size. That it lets the others through is only tested.
+comes from, so with a pipe or `-`, `-o` only replaces a file that's empty or begins with `<svg` or
+`<?xml`. So it does replace an XML file that isn't a picture. It's proved that no file is written
+unless it has passed this check, and that the check misses no file that it should refuse by these
+rules. That it refuses no others is only tested.
 
 Only `-o` is checked. A shell's `>` or `>>` isn't, so `> in.csv` empties the file, and `>> in.csv`
 adds the picture to it.
