@@ -1,10 +1,7 @@
 # Notes
 
 ## Open questions about the spec
-- **What should `--where` do with a row whose cell is missing, such as a blank `trial`?** The ticket
-  covers rows that pass and rows that fail, and this one does neither. Calling it a failure would
-  break rule 2, and letting it in could move the flag, against rule 12. So it stays home, but is
-  counted apart, on a line of its own: `2 rows stayed home, with no answer to "trial = no".`
+None.
 
 ## Rules that must always hold
 1. Every row is counted once, however large the file is: at home, or else in exactly one crowd,
@@ -26,6 +23,8 @@
 11. A refusal exits with 2, and gives no picture or table.
 12. The rows that pass `--where` get just the sections, flag and loneliest that they'd get in a file
     of their own. The picture and the summary both say how many stayed home, and by what test.
+13. A row with no answer to `--where` stays home, and is counted apart from those that fail, under
+    `!=` too.
 
 ## Other rules
 - The wave starts at the benches (the lowest values), unless `--from high` is given.
