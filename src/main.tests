@@ -687,6 +687,22 @@ test "a mistake in --stand is still put down to --stand" with scenarios {
   })
 }
 
+fn doubt_about(line: Int, column: Str, found: Str) -> Text {
+  "line {line}: \"{found}\" for {column} could be either of two numbers: "
+    + "give --decimal-comma or --decimal-point"
+}
+
+test "thousands aren't taken for decimals in a file of semicolons" with scenarios {
+  file = "x;s\n800 €;yes\n950 €;yes\n1.200 €;no\n2.500 €;no\n"
+  with_tool(() => {
+    expect_refusal("- --by x --stand s --table", doubt_about(4, "x", "1.200 €"), file)
+    _ = expect_table(file, "--by x --stand s --decimal-comma", [
+      ",800 € to 950 €,2,0,0,alive",
+      ",1.200 € to 2.500 €,0,2,0,dies",
+    ])
+  })
+}
+
 test "the picture never replaces the file" with scenarios {
   with_tool(() => {
     expect_refusal("in.csv --by spend --stand back -o ./in.csv", "--out would replace the CSV file")
