@@ -703,6 +703,50 @@ test "thousands aren't taken for decimals in a file of semicolons" with scenario
   })
 }
 
+// Says whether a decimal point and a decimal comma make two different numbers of each ending, when
+// it comes after 1 to 999.
+table Ending | written: Str | is_two_numbers: Bool {
+  whole      | ""           | false
+  tenths     | ".5"         | false
+  cents      | ".25"        | false
+  point      | ".200"       | true
+  zeros      | ".000"       | true
+  comma      | ",200"       | true
+  long       | ".2005"      | false
+  both       | ",200.50"    | false
+  millions   | ",200,000"   | false
+}
+
+type Whole = Int where -1100 <= it <= 1100
+
+test "between semicolons, just the numbers that depend on the decimal mark are refused" (
+  whole: Whole,
+  in_euros: Bool,
+) with scenarios {
+  options = each(
+    "--by n --stand ok",
+    "--by v --stand 'n > 2'",
+    "--by v --stand 'n = 1.200'",
+    "--by v --stand ok --where 'n != 7'",
+  )
+
+  with_tool(() => {
+    for ending in Ending.all {
+      number = "{whole}{ending.written}{if in_euros { " €" } else { "" }}"
+      file = "v;n;ok\n1;3;yes\n2;{number};no\n"
+      with_bars = run_command("- {options} --table", input: file.replace(";", "|"))
+      if ending.is_two_numbers and 1 <= whole.abs() <= 999 {
+        expect with_bars.exit_code == 0
+        expect_refusal("- {options} --table", doubt_about(3, "n", number), file)
+        expect run_command("- {options} --table --decimal-point", input: file) == with_bars
+        expect run_command("- {options} --table --decimal-comma", input: file).exit_code == 0
+      } else {
+        expect run_command("- {options} --table", input: file) == with_bars
+      }
+    }
+  })
+}
+
 test "the picture never replaces the file" with scenarios {
   with_tool(() => {
     expect_refusal("in.csv --by spend --stand back -o ./in.csv", "--out would replace the CSV file")
