@@ -25,6 +25,7 @@ None.
     of their own. The picture and the summary both say how many stayed home, and by what test.
 13. A row with no answer to `--where` stays home, and is counted apart from those that fail, under
     `!=` too.
+14. A file of semicolons never has its decimal mark guessed.
 
 ## Other rules
 - The wave starts at the benches (the lowest values), unless `--from high` is given.
@@ -57,6 +58,8 @@ None.
 - Even `=` and `!=` refuse a number with the other decimal mark, a date against anything else that
   has a digit, and a spreadsheet's error such as `#DIV/0!`, unless the test names that error.
 - Column names and words match in any case. Numbers that agree in their first 15 digits may tie.
+- A test only reads a cell as a number if it compares it with one. So in a file of semicolons, a cell
+  of `1.200` is refused under `fee != 3`, but is a word under `fee != free`.
 - Answers are compared with the test's number and not with each other, so `price > 6` takes both $7
   and ¥5. A number with two currency signs, such as `$5€`, clashes with each of them alone.
 - A test names the longest column that it can, and any symbol but a comparison, such as `=>`, is

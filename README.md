@@ -26,11 +26,18 @@ The example is a made-up match crowd, whose singing dies at £58.
 | `--table` | Prints the counts as CSV in place of the picture, which `-o` still saves |
 | `--name COLUMN` | Where names come from, if the guess is wrong |
 | `--decimal-comma` | Reads `1.234,5` as a number |
+| `--decimal-point` | Reads `1.200` as 1.2 and `1,200` as 1200, even in a file of semicolons |
 
 The railing is 50% and each post is 100%, at one scale all around. A missing answer is a coat, and
 counts toward no share. Over 1,000 rows, a figure stands for a group, and the picture says how many.
 It exits with 2 for a mistake in the options or the file, and 1 if the picture or the table can't be
 written.
+
+## Reading the file
+**Decimal marks.** In a file of semicolons, a cell of `--by`, `--stand` or `--where` that's read as a
+number is refused if `--decimal-comma` would read it as a different number. So `1.200` and `1,200` are
+refused, and `1.25`, `0.125` and `1,200.50` aren't. Give `--decimal-comma` or `--decimal-point`, but not
+both, to say which is meant. In other files, and in options, the mark is a point unless you say.
 
 ## Leaving rows out
     out/wave plans.csv --by spend --stand renewed --where "trial = no" -o paying.svg

@@ -60,6 +60,14 @@ pub fn value(text: Str, mark: DecimalMark) -> Value? {
   Value { kind: :number, key: amount.ordered_bits(), unit: unit_of(trimmed) }
 }
 
+// Says whether the two decimal marks make two different numbers of the text, as they do of 1.200.
+pub fn is_two_numbers(text: Str) -> Bool {
+  (text.has('.') or text.has(','))
+    and value(text, :comma) is some(one)
+    and value(text, :point) is some(other)
+    and one.key != other.key
+}
+
 fn unit_of(text: Str) -> Unit {
   var currencies: u8 = 0
   for c in text.chars {

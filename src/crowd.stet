@@ -8,15 +8,17 @@ import ./roster { Roster }
 pub const max_crowds = 12
 
 // What the user asked for. `by`, `name` and `each` are columns, and `stand` and `filter` are
-// questions. `filter` is from --where.
+// questions. `filter` is from --where, and `mark` is none if the user named no decimal mark.
 pub data Request {
   by: Text,
   stand: Text,
   name: Text? = none,
-  mark: cell.DecimalMark = :point,
+  mark: cell.DecimalMark? = none,
   each: Text? = none,
   filter: Text? = none,
 }
+
+pub fn Request.mark_or_point(self) -> cell.DecimalMark { @mark else :point }
 
 // `key` orders the rows, and `written` is the same value as the file spells it. With --each,
 // `crowd` is the number of the row's crowd.
@@ -51,8 +53,17 @@ pub type Problem =
   | no_target(option: Text)
   | unreadable_target(option: Text, target: Text)
   | bad_cell(line: Int, column: Text, found: Text, expected: Text)
+  | two_numbers(line: Int, column: Text, found: Text)
 
-data Columns { by: Size, question: Question, filter: Question?, name: Size?, each: Size? }
+// If `is_mark_in_doubt`, a number is only read if the decimal mark makes no difference to it.
+data Columns {
+  by: Size,
+  question: Question,
+  filter: Question?,
+  name: Size?,
+  each: Size?,
+  is_mark_in_doubt: Bool,
+}
 
 // The first seating value in some unit. Whatever clashes with a later one clashes with this too.
 pub data Sample { value: cell.Value, written: Text }
@@ -93,7 +104,7 @@ pub fn read(text: Str, request: Request) -> Crowd {
   strict = csv.repair(text, separator, csv.Leniency { allow_lone_cr: true })
   if strict.is_blank() { fail Problem.no_rows }
   var reader = csv.named_reader(strict, separator)
-  columns = find_columns(reader.names, request)
+  columns = find_columns(reader.names, request, separator)
   var crowd = read_rows(edit reader, columns, request)
   if crowd.rows.is_empty() and crowd.unplaced == 0 {
     fail if crowd.home.failing + crowd.home.unanswered > 0 {
@@ -176,7 +187,8 @@ fn read_rows(edit reader: csv.Reader, columns: Columns, request: Request) -> Cro
       continue
     }
 
-    value = cell.value(written, request.mark)
+    check_mark(reader, columns, columns.by)
+    value = cell.value(written, request.mark_or_point())
       else fail bad_cell(reader, columns.by, kind?.noun else "a number or a date like 2026-12-31")
     if kind is some(first) and first != value.kind { fail bad_cell(reader, columns.by, first.noun) }
     kind = value.kind
@@ -203,7 +215,7 @@ fn admission_of(reader: csv.Reader, columns: Columns) -> Answer {
     result == filter.ask(reader.row[filter.column])
   }
 
-  if columns.filter is some(filter) { ask(reader, filter) } else { :stands }
+  if columns.filter is some(filter) { ask(reader, columns, filter) } else { :stands }
 }
 
 // The current row's answer to --stand.
@@ -212,24 +224,36 @@ fn answer_of(reader: csv.Reader, columns: Columns) -> Answer {
     result == columns.question.ask(reader.row[columns.question.column])
   }
 
-  ask(reader, columns.question)
+  ask(reader, columns, columns.question)
 }
 
-fn ask(reader: csv.Reader, asked: Question) -> Answer {
+fn ask(reader: csv.Reader, columns: Columns, asked: Question) -> Answer {
+  if asked.compares_numbers() { check_mark(reader, columns, asked.column) }
   asked.ask(reader.row[asked.column]) catch e { fail bad_cell(reader, asked.column, e.expected) }
+}
+
+// Fails if reading the cell as a number would take a guess at its decimal mark.
+fn check_mark(reader: csv.Reader, columns: Columns, column: Size) {
+  if columns.is_mark_in_doubt and cell.is_two_numbers(reader.row[column]) {
+    fail Problem.two_numbers(reader.line, reader.names[column], reader.row[column])
+  }
 }
 
 fn bad_cell(reader: csv.Reader, column: Size, expected: Str) -> Problem {
   :bad_cell(reader.line, reader.names[column], reader.row[column], expected)
 }
 
-fn find_columns(names: [Text], request: Request) -> Columns {
+fn find_columns(names: [Text], request: Request, separator: csv.Separator) -> Columns {
+  // Spreadsheets that write semicolons mostly write a decimal comma, though not all do.
+  is_mark_in_doubt = separator == ';' and request.mark is none
+  mark = request.mark_or_point()
   by = find_column(names, request.by)
-  asked = parse_test("--stand", request.stand, names, request.mark)
-  filter = request.filter.map(text => parse_test("--where", text, names, request.mark))
+  asked = parse_test("--stand", request.stand, names, mark)
+  filter = request.filter.map(text => parse_test("--where", text, names, mark))
   each: Size? = if request.each is some(wanted) { find_column(names, wanted) } else { none }
   if request.name is some(wanted) {
-    return Columns { by, question: asked, filter, name: find_column(names, wanted), each }
+    name = find_column(names, wanted)
+    return Columns { by, question: asked, filter, name, each, is_mark_in_doubt }
   }
 
   // The column of crowds is left unnamed here, so that it can't be picked.
@@ -238,7 +262,7 @@ fn find_columns(names: [Text], request: Request) -> Columns {
   // The first column of a table usually says who a row is, unless it's one of the measurements.
   first: Size? = if by == 0 or asked.column == 0 or each == 0 { none } else { 0 }
   name = question.find_column(others, "name") else others.find_where(is_a_name) else first
-  Columns { by, question: asked, filter, name, each }
+  Columns { by, question: asked, filter, name, each, is_mark_in_doubt }
 }
 
 fn parse_test(option: Str, text: Str, names: [Text], mark: cell.DecimalMark) -> Question {

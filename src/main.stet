@@ -35,6 +35,7 @@ data Options {
   aisles: List<cli.AnyText>,  // start a band at this value, up to 23 times
   table: Bool,                // print each section's counts as CSV, in place of the picture
   decimal_comma: Bool,        // read 1.234,5 as a number
+  decimal_point: Bool,        // read 1.200 as 1.2, even in a file of semicolons
   example: Bool,              // use a made-up match crowd in place of FILE
 }
 
@@ -70,10 +71,18 @@ fn request_of(options: Options) -> crowd.Request {
     by: by else fail Refusal { message: "say which column seats the crowd, with --by" },
     stand: stand else fail Refusal { message: "say who stands, with --stand" },
     name: options.name,
-    mark: if options.decimal_comma { :comma } else { :point },
+    mark: mark_of(options),
     each: options.each,
     filter: options.filter,
   }
+}
+
+fn mark_of(options: Options) -> cell.DecimalMark? {
+  if options.decimal_comma and options.decimal_point {
+    fail Refusal { message: "give either --decimal-comma or --decimal-point, and not both" }
+  }
+
+  if options.decimal_comma { :comma } else if options.decimal_point { :point } else { none }
 }
 
 // cli would keep the last of two, and if the option were a list, --help would say it can be
@@ -102,6 +111,9 @@ fn explain(problem: crowd.Problem) -> Text {
       "{option} needs a number or a date in place of \"{target}\""
     :bad_cell(line, column, found, expected) =>
       "line {line}: expected {expected} for {column}, but found \"{found}\""
+    :two_numbers(line, column, found) =>
+      "line {line}: \"{found}\" for {column} could be either of two numbers: "
+        + "give --decimal-comma or --decimal-point"
   }
 }
 
@@ -242,7 +254,7 @@ fn run(options: Options) {
 
   check_one_filter()
   request = request_of(options)
-  aisles = aisles_of(options, request.mark)
+  aisles = aisles_of(options, request.mark_or_point())
   out = options.out?.path()
   whole = {
     bytes = read_input(options.file)

@@ -747,6 +747,37 @@ test "between semicolons, just the numbers that depend on the decimal mark are r
   })
 }
 
+test "--decimal-point reads such numbers, but can't go with --decimal-comma" with scenarios {
+  file = "x;weight\n1.200;1.500\n2.500;1,500\n800;2.250\n"
+  options = "--by x --stand 'weight < 2' --decimal-point --aisle 2"
+  with_tool(() => {
+    summary = expect_table(file, options, [",under 2,1,0,0,alive", ",2 and up,0,2,0,dies"])
+    expect summary[0].starts_with("The wave dies at 2.500.")
+    expect_refusal(
+      "- {options} --decimal-comma",
+      "give either --decimal-comma or --decimal-point, and not both",
+      file,
+    )
+  })
+}
+
+test "no decimal mark is needed for an option, a word, or a cell that isn't read" with scenarios {
+  file = "x;s;keep;fee\n0.125;yes;yes;1.200\n1.25;yes;yes;1,200\n2.500;no;no;3\n1,200.50;no;yes;4\n"
+  with_tool(() => {
+    summary = expect_table(file, "--by x --stand s --where keep --aisle 1,000", [
+      `,"under 1,000",2,0,0,alive`,
+      `,"1,000 and up",0,1,0,dies`,
+    ])
+
+    expect summary[0].starts_with("The wave dies at 1,200.50.")
+    _ = expect_table("x;s\n1;1.200\n", "--by x --stand 's != free'", [",1,1,0,0,alive"])
+    _ = expect_table("x;s\n1;3\n;1.200\n", "--by x --stand 's > 2' --each s", [
+      "3,1,1,0,0,alive",
+      "1.200,,0,0,1,",
+    ])
+  })
+}
+
 test "the picture never replaces the file" with scenarios {
   with_tool(() => {
     expect_refusal("in.csv --by spend --stand back -o ./in.csv", "--out would replace the CSV file")

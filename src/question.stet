@@ -93,6 +93,10 @@ pub fn Question.ask(self, text: Str) -> Answer {
   if passes { :stands } else { :sits }
 }
 
+pub fn Question.compares_numbers(self) -> Bool {
+  @check is :compare(_, target) and target.value?.kind is some(:number)
+}
+
 // What `=` or `!=` names, as it was typed, and the answer that a row gives if it has that.
 pub data Sought { typed: Text, answer: Answer }
 
