@@ -778,6 +778,32 @@ test "no decimal mark is needed for an option, a word, or a cell that isn't read
   })
 }
 
+test "a database's null and a dash are coats, but None is a word" with scenarios {
+  file = "x,renewed\n1,yes\n2,\\N\n3,<NA>\n4,--\n5,—\n6,–\n7,None\n\\N,yes\n"
+  with_tool(() => {
+    summary = expect_table(file, "--by x --stand 'renewed = yes' --aisle 7", [
+      ",under 7,1,0,5,alive",
+      ",7 and up,0,1,0,dies",
+      ",,0,0,1,",
+    ])
+
+    expect summary[1]
+      == "8 rows: 1 standing, 1 seated, 5 with no answer, 1 with no value to seat them by."
+  })
+}
+
+test "a test can name one of those marks, and --where counts them apart" with scenarios {
+  file = "x,left,trial\n1,\\N,no\n2,--,no\n3,moved,no\n4,\\N,<NA>\n5,\\N,yes\n"
+  options = `--by x --stand 'left = \N' --where 'trial != yes' --aisle 3`
+  with_tool(() => {
+    summary = expect_table(file, options, [",under 3,1,0,1,alive", ",3 and up,0,1,0,dies"])
+    expect summary[2..] == [
+      `1 row stayed home, failing "trial != yes".`,
+      `1 row stayed home, with no answer to "trial != yes".`,
+    ]
+  })
+}
+
 test "the picture never replaces the file" with scenarios {
   with_tool(() => {
     expect_refusal("in.csv --by spend --stand back -o ./in.csv", "--out would replace the CSV file")
