@@ -804,6 +804,25 @@ test "a test can name one of those marks, and --where counts them apart" with sc
   })
 }
 
+test "every missing mark does just what NA does, in any column and in any test" with scenarios {
+  mark = each("N/A", "#N/A", "<NA>", "NaN", "null", `\N`, "?", "-", "--", "–", "—")
+  file = "v,ok,n\n1,yes,1\n2,NA,NA\nNA,yes,2\n3,no,3\n4,,\n5, NA , NA \n"
+  with_tool(() => {
+    for asked in ["ok", "ok = yes", "ok != yes", "n < 2", "n != 2", "ok = NA", "ok=NA", "n!=NA"] {
+      for options in ["--stand '{asked}'", "--stand 'v < 3' --where '{asked}'"] {
+        arguments = "- --by v --table {options}"
+        usual = run_command(arguments, input: file)
+        expect run_command(arguments.replace("NA", mark), input: file.replace("NA", mark))
+          == CommandResult {
+            exit_code: 0,
+            stdout: usual.stdout,
+            stderr: usual.stderr.replace("NA", mark),
+          }
+      }
+    }
+  })
+}
+
 test "the picture never replaces the file" with scenarios {
   with_tool(() => {
     expect_refusal("in.csv --by spend --stand back -o ./in.csv", "--out would replace the CSV file")
