@@ -43,8 +43,7 @@ None.
   that decides who is loneliest.
 - The loneliest has the most people sitting between them and the nearest other person standing, in
   seating order. A tie goes to the most on both sides together, and then to the later seat.
-- A blank, `NA`, `N/A`, `#N/A`, `NaN`, `null`, `?` or `-` is missing, unless the test names it, as
-  `region = NA` does. A blank line is never a row, even in a file of one column.
+- A blank line is never a row, even in a file of one column.
 - A row with no seating value goes to lost property, outside the stadium, and is counted apart.
 - Under `=` and `!=`, a word such as `3b`, `unknown` or `3 kg` just differs from 3. The other
   comparisons refuse it.
@@ -63,7 +62,8 @@ None.
 - Answers are compared with the test's number and not with each other, so `price > 6` takes both $7
   and ¥5. A number with two currency signs, such as `$5€`, clashes with each of them alone.
 - A test names the longest column that it can, and any symbol but a comparison, such as `=>`, is
-  refused. A word that begins with a symbol needs a space before it, as in `income = >50K`.
+  refused. A word that begins with a symbol needs a space before it, as in `income = >50K`. The
+  missing mark `<NA>` doesn't.
 - Names come from a column called "name", or one that ends in "name", or the first column if it isn't
   being measured. The column of `--each` is passed over, unless `--name` gives it. Otherwise a row is
   named by its line in the whole file. A tag shows up to 40 letters.

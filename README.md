@@ -39,6 +39,10 @@ number is refused if `--decimal-comma` would read it as a different number. So `
 refused, and `1.25`, `0.125` and `1,200.50` aren't. Give `--decimal-comma` or `--decimal-point`, but not
 both, to say which is meant. In other files, and in options, the mark is a point unless you say.
 
+**Missing marks.** These are a blank, `NA`, `N/A`, `#N/A`, `<NA>`, `NaN`, `null`, `\N`, `?`, `-`, `--`,
+`–` and `—`, in any case. No others count, so `None` is a word. A test that names a mark, as
+`region = NA` does, makes that one mark a real answer.
+
 ## Leaving rows out
     out/wave plans.csv --by spend --stand renewed --where "trial = no" -o paying.svg
 

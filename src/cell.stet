@@ -25,7 +25,22 @@ pub fn Value.clashes_with(self, other: Value) -> Bool {
     or (mine.currencies != 0 and theirs.currencies != 0 and mine.currencies != theirs.currencies)
 }
 
-const missing_marks: List<Text> = ["", "na", "n/a", "#n/a", "nan", "null", "?", "-"]
+const missing_marks: List<Text> = [
+  "",
+  "na",
+  "n/a",
+  "#n/a",
+  "<na>",
+  "nan",
+  "null",
+  `\n`,
+  "?",
+  "-",
+  "--",
+  "–",
+  "—",
+]
+
 const yes_words: List<Text> = ["yes", "y", "true", "t", "1", "1.0"]
 const no_words: List<Text> = ["no", "n", "false", "f", "0", "0.0"]
 

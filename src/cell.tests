@@ -69,7 +69,7 @@ test "each day comes after the one before, through leap years and centuries" {
 }
 
 test "every mark for a missing answer is known, and is nothing else" {
-  text = each("", "NA", "N/A", "#N/A", "NaN", "null", "?", "-")
+  text = each("", "NA", "N/A", "#N/A", "<NA>", "NaN", "null", `\N`, "?", "-", "--", "–", "—")
   expect is_missing(text) and is_missing(" {text} ")
   expect yes_or_no(text) is none and value(text, each(DecimalMark.all)) is none
 }

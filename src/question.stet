@@ -46,7 +46,7 @@ pub fn parse(text: Str, names: [Text], mark: cell.DecimalMark) -> Question {
     if not symbol_bytes.has(text[at]) { continue }
     if text[..at].is_blank() { fail BadQuestion.no_column }
     column = find_column(names, text[..at].trim()) else continue
-    symbol = text[at..text.skip(at, symbol_bytes)]
+    symbol = leading_symbol(text[at..])
     operator = Operator.all.first_where(each => each.symbol == symbol)
       else fail BadQuestion.unknown_symbol(symbol)
     target = read_target(text[at + symbol.size..].trim(), operator, mark)
@@ -55,6 +55,12 @@ pub fn parse(text: Str, names: [Text], mark: cell.DecimalMark) -> Question {
 
   name_end = text.find_in(symbol_bytes) else text.size
   fail BadQuestion.unknown_column(text[..name_end].trim())
+}
+
+// In `left=<NA>`, the < belongs to the missing mark.
+fn leading_symbol(text: Str) -> Str {
+  end = text.skip(0, symbol_bytes)
+  if end > 1 and cell.is_missing(text[end - 1..]) { text[..end - 1] } else { text[..end] }
 }
 
 fn read_target(text: Str, operator: Operator, mark: cell.DecimalMark) -> Target {
