@@ -823,6 +823,34 @@ test "every missing mark does just what NA does, in any column and in any test" 
   })
 }
 
+test "commas in a heading and its cells don't hide a file's semicolons" with scenarios {
+  file = "x;s;Travel (car, bus, bike, foot)\n"
+    + List.filled_by(500, at => "{at + 1};yes;car, bus\n").join("")
+  with_tool(() => {
+    summary = expect_table(file, "--by x --stand s --aisle 251", [
+      ",under 251,250,0,0,alive",
+      ",251 and up,250,0,0,alive",
+    ])
+
+    expect summary[0].starts_with("The wave goes all the way around.")
+  })
+}
+
+test "nor do the commas in quoted addresses of two lines" with scenarios {
+  file = """
+    x;s;address
+    1;yes;"Flat 2, 1 High St
+    Leeds, UK"
+    2;no;"Flat 1, 9 Low St
+    York, UK"
+
+    """
+  with_tool(() => {
+    summary = expect_table(file, "--by x --stand s", [",1,1,0,0,alive", ",2,0,1,0,dies"])
+    expect summary[0].starts_with("The wave dies at 2.")
+  })
+}
+
 test "the picture never replaces the file" with scenarios {
   with_tool(() => {
     expect_refusal("in.csv --by spend --stand back -o ./in.csv", "--out would replace the CSV file")
