@@ -36,6 +36,41 @@ test "a spreadsheet's export is read" {
   expect names("name\tspend\tback\rAnn\t1\tyes\r") == ["Ann"]
 }
 
+// The pieces of a heading or a cell that could mislead a guess at the separator.
+table Scrap | text: Str {
+  comma     | ", a"
+  semicolon | "; b"
+  tab       | "\tc"
+  bar       | "|d"
+  line      | "\ne"
+  quote     | "\"f"
+}
+
+// A spreadsheet only quotes a cell where it has to.
+fn note_of(scraps: [Scrap], separator: Str) -> Text {
+  note = "note" + scraps.map(scrap => scrap.text).join("")
+  if not (note.contains(separator) or note.has('\n') or note.has('"')) { return note }
+  "\"{note.replace("\"", "\"\"")}\""
+}
+
+test "if one separator gives the header the column of --by, no other text can hide it" (
+  heading: List<Scrap>,
+  first: List<Scrap>,
+  rest: List<List<Scrap>>,
+) {
+  (separator, ending) = (each(",", ";", "\t", "|"), each("\n", "\r\n", "\r"))
+  notes = [first] + rest
+  var lines: List<Text> = [[" Spend", "back", note_of(heading, separator)].join(separator)]
+  for at, note in notes {
+    lines.push(["{at}", "yes", note_of(note, separator)].join(separator))
+  }
+
+  for before in ["", "\u{feff}", ending] {
+    expect read(before + lines.join(ending), by_spend).rows.map(row => row.written)
+      == List.filled_by(notes.size, at => "{at}")
+  }
+}
+
 test "a row is named by the best column there is" {
   expect names("id,Full name,spend,back\n7,Ann,1,yes\n") == ["Ann"]
   expect names("id,name,spend,back\n7,Ann,1,yes\n", Request { ..by_spend, name: "id" }) == ["7"]
