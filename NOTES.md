@@ -26,6 +26,8 @@ None.
 13. A row with no answer to `--where` stays home, and is counted apart from those that fail, under
     `!=` too.
 14. A file of semicolons never has its decimal mark guessed.
+15. When only one separator gives the header the `--by` column, nothing in the rows can change which
+    is used.
 
 ## Other rules
 - The wave starts at the benches (the lowest values), unless `--from high` is given.

@@ -34,6 +34,10 @@ It exits with 2 for a mistake in the options or the file, and 1 if the picture o
 written.
 
 ## Reading the file
+**The separator.** If just one of the four gives the header a column that `--by` names, that one is
+used, whatever the rows hold. If several do, or none, it's guessed from the first 20 rows. That guess
+can be wrong if their text has other separators in it, and no option overrides it.
+
 **Decimal marks.** In a file of semicolons, a cell of `--by`, `--stand` or `--where` that's read as a
 number is refused if `--decimal-comma` would read it as a different number. So `1.200` and `1,200` are
 refused, and `1.25`, `0.125` and `1,200.50` aren't. Give `--decimal-comma` or `--decimal-point`, but not

@@ -71,6 +71,21 @@ test "if one separator gives the header the column of --by, no other text can hi
   }
 }
 
+test "if several separators give the header that column, or none does, the rows decide" {
+  header = "spend,back,note;back;spend\n"
+  expect read(header + "1,yes,a\n2,no,b\n", by_spend).rows.size == 2
+  expect read(header + "a;yes;1\nb;no;2\n", by_spend).rows.size == 2
+  expect read("cost;back\n1;yes\n", by_spend) fails Problem.unknown_column(_, ["cost", "back"])
+}
+
+test "a row that fits another separator is refused, and doesn't change which is used" {
+  expect read("spend;back;a,b\n1,yes\n2,no\n", by_spend) fails csv.ParseError { line: 2, .. }
+}
+
+test "the semicolons that the header shows put the decimal mark in doubt too" {
+  expect read("spend;back;a,b,c,d\n1.200;yes;a,b\n", by_spend) fails Problem.two_numbers(2, _, _)
+}
+
 test "a row is named by the best column there is" {
   expect names("id,Full name,spend,back\n7,Ann,1,yes\n") == ["Ann"]
   expect names("id,name,spend,back\n7,Ann,1,yes\n", Request { ..by_spend, name: "id" }) == ["7"]
