@@ -851,6 +851,15 @@ test "nor do the commas in quoted addresses of two lines" with scenarios {
   })
 }
 
+test "Turkish words, crowds and columns match in any case" with scenarios {
+  file = "x,ŞEHİR\n1,İzmir\n2,İZMİR\n3,izmir\n4,Iğdır\n5,IĞDIR\n"
+  options = "--by x --stand 'şehir = İzmir' --each şehir --sections 1"
+  with_tool(() => {
+    summary = expect_table(file, options, ["Iğdır,4 to 5,0,2,0,dies", "İzmir,1 to 3,3,0,0,alive"])
+    expect summary.last() == "5 rows: 3 standing, 2 seated."
+  })
+}
+
 test "the picture never replaces the file" with scenarios {
   with_tool(() => {
     expect_refusal("in.csv --by spend --stand back -o ./in.csv", "--out would replace the CSV file")
