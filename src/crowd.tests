@@ -103,6 +103,40 @@ test "the column of crowds is never guessed to hold names, though it can be aske
   expect names("{column},spend,back\npro,1,yes\n", Request { ..request, name: column }) == ["pro"]
 }
 
+// Spellings are one letter just when they have the same `letter`.
+table Spelling | text: Str  | letter: Int {
+  small        | "i"        | 1
+  capital      | "I"        | 1
+  dotted       | "İ"        | 1
+  dotless      | "ı"        | 1
+  dot_apart    | "I\u{307}" | 1
+  lowered      | "i\u{307}" | 1
+  hat          | "Î"        | 2
+  hat_apart    | "ı\u{302}" | 2
+  plain_z      | "z"        | 3
+  dotted_z     | "Z\u{307}" | 4
+  soft_g       | "ğ"        | 5
+  capital_g    | "Ğ"        | 5
+}
+
+test "two spellings are one word, one crowd and one column just when their letters are the same" (
+  ending: List<Spelling>,
+) {
+  (one, other) = (each(Spelling.all), each(Spelling.all))
+  rest = ending.map(each => each.text).join("")
+  (typed, written) = ("{one.text}{rest}", "{other.text}{unicode.upper(rest)}")
+  is_same = one.letter == other.letter
+
+  file = "spend,city\n1,{typed}\n2,{written}\n"
+  request = Request { by: "spend", stand: "city = {typed}", each: "city" }
+  crowd = read(file, request)
+  expect (crowd.rows[1].answer is :stands) == is_same
+  expect crowd.entries.map(entry => entry.name).join(" ")
+    == if is_same { typed } else { "{typed} {written}" }
+  expect (read(file, Request { ..request, filter: request.stand }).home.failing == 0) == is_same
+  expect (question.find_column([written], typed) is not none) == is_same
+}
+
 fn with_crowds(count: Size) -> Text {
   "Plan,spend,back\n,1,yes\n" + List.filled_by(count - 1, at => "p{at},,\nP{at},,\n").join("")
 }
