@@ -58,7 +58,7 @@ None.
   spells it. A match by meaning counts, and a row in lost property doesn't. It isn't a refusal.
 - Even `=` and `!=` refuse a number with the other decimal mark, a date against anything else that
   has a digit, and a spreadsheet's error such as `#DIV/0!`, unless the test names that error.
-- Column names and words match in any case. Numbers that agree in their first 15 digits may tie.
+- Numbers that agree in their first 15 digits may tie.
 - A test only reads a cell as a number if it compares it with one. So in a file of semicolons, a cell
   of `1.200` is refused under `fee != 3`, but is a word under `fee != free`.
 - Answers are compared with the test's number and not with each other, so `price > 6` takes both $7

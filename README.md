@@ -47,6 +47,10 @@ both, to say which is meant. In other files, and in options, the mark is a point
 `–` and `—`, in any case. No others count, so `None` is a word. A test that names a mark, as
 `region = NA` does, makes that one mark a real answer.
 
+**Case.** Words, crowds' names and column names match in any case, and are shown as they're spelled.
+`i`, `I`, `İ` and `ı` count as one letter, so words that differ only in that dot match, such as `kir`
+and `kır`.
+
 ## Leaving rows out
     out/wave plans.csv --by spend --stand renewed --where "trial = no" -o paying.svg
 

@@ -45,7 +45,13 @@ const yes_words: List<Text> = ["yes", "y", "true", "t", "1", "1.0"]
 const no_words: List<Text> = ["no", "n", "false", "f", "0", "0.0"]
 
 // Returns the form in which cells and column names are compared.
-pub fn folded(text: Str) -> Text { unicode.name_key(text) }
+pub fn folded(text: Str) -> Text {
+  key = unicode.name_key(text)
+  if key.is_ascii() { return key }
+
+  // Turkish pairs i with İ and ı with I, so all four are one letter. The key of İ is i and a dot.
+  unicode.nfc(key.replace("ı", "i").replace("i\u{307}", "i"))
+}
 
 pub fn is_missing(text: Str) -> Bool { missing_marks.has(folded(text)) }
 

@@ -140,7 +140,7 @@ fn compare(text: Str, operator: Operator, target: Target, mark: cell.DecimalMark
 
   // A broken cell says nothing, and a target such as 5/1/2026 may be the very date that's here.
   if cell.is_error(text) or (value is some(found) and cell.could_be(target.folded, found.kind)) {
-    fail Unreadable { expected: "something like {target.folded}" }
+    fail Unreadable { expected: "something like {target.typed}" }
   }
 
   not operator.if_equal

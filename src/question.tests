@@ -87,6 +87,10 @@ test "a spreadsheet's error isn't taken for an answer" {
   expect ask("score = 1", "#DIV/0!") fails Unreadable { .. }
 }
 
+test "a refusal spells the test's word as it was typed" {
+  expect ask("région = Iğdır", "#REF!") fails Unreadable { expected: "something like Iğdır" }
+}
+
 test "a date in another form isn't taken for a different day" {
   expect ask("score = 2026-01-05", "2026-01-05 00:00:00") fails Unreadable { .. }
 }
