@@ -2,18 +2,17 @@
 import random
 import ./crowd { Row }
 import ./helpers { row, rows_of }
-import ./ribbon
-import ./ruler { Element, is_at, stadium_for, strokes }
-import ./wave { Wave }
+import ./ruler { Element, distance, is_at, stadium_for, strokes }
 
 fn is_bead(element: Element) -> Bool {
   element.is_a("rect") and element.get("stroke") == ribbon.thread_color
 }
 
 fn covers(bead: Element, other: Element) -> Bool {
-  outline = bead.number("stroke-width")
-  (bead.center().x - other.center().x).abs() < bead.number("width") + outline
-    and (bead.center().y - other.center().y).abs() < bead.number("height") + outline
+  outlines = 2.0 * bead.number("stroke-width")
+  (across, down) = (bead.center().x - other.center().x, bead.center().y - other.center().y)
+  2.0 * across.abs() < bead.number("width") + other.number("width") + outlines
+    and 2.0 * down.abs() < bead.number("height") + other.number("height") + outlines
 }
 
 test "the bead after the flop doesn't cover the one before it" {
@@ -46,6 +45,7 @@ fn random_wave(seed: u64) -> Wave {
 fn expect_readable_beads(rolled: Wave) {
   stadium = stadium_for(rolled)
   (beads, posts) = (stadium.filter(is_bead), strokes(stadium, "#5b468e", "7"))
+  living = strokes(stadium, ribbon.red, "54")[0]
   expect beads.size == rolled.sections.size
   for at, bead in beads {
     expect not beads[..at].any(earlier => covers(bead, earlier))
@@ -54,7 +54,22 @@ fn expect_readable_beads(rolled: Wave) {
     expect ruler.words_at(stadium, bead.center()) == ["{100 * tally.standing / tally.answered()}%"]
     level = posts[at][0].toward(posts[at][1], F64(tally.standing) / F64(tally.answered()))
     expect is_at(bead.center(), level.moved(bead.center().x - level.x, 0.0))
+    expect 36.0 < bead.center().x < F64(bowl.width) - 36.0
+
+    // It only leaves its post to make way, and never gives the living ribbon a dead share.
+    is_dead = rolled.flop is some(flop) and at >= flop
+    expect not (is_dead and living.any(point => distance(point, bead.center()) < 27.0))
+    expect is_at(bead.center(), level)
+      or beads[..at].any(earlier => distance(earlier.center(), level) < 95.0)
+      or (is_dead and living.any(point => distance(point, level) < 70.0))
   }
+
+  // No bead covers a label, and nothing is drawn after the beads and their words.
+  for plaque in stadium.filter(each => each.is_a("rect") and each.get("fill") == clay.cream) {
+    expect not beads.any(bead => covers(bead, plaque))
+  }
+
+  expect stadium.find_where(is_bead) == stadium.size - 2 * beads.size
 }
 
 test "with any sections, every bead can be read, and is level with its share" (seed: u64) {

@@ -2,6 +2,7 @@
 import math { tau }
 import ./bowl { Point, rim }
 import ./caption
+import ./clay
 import ./gauge
 import ./helpers { Small, rows_of, sorted_rows }
 import ./question { Answer }
@@ -23,6 +24,7 @@ fn expect_true_heights(rolled: Wave) {
   plan = bowl.plan(rolled.sections.map(section => section.to - section.from), rolled.start)
   posts = strokes(stadium, "#5b468e", "7")
   beads = stadium.filter(each => each.is_a("rect") and each.get("stroke") == ribbon.thread_color)
+  pins = strokes(stadium, clay.ink, "4")
   ribbons = strokes(stadium, ribbon.red, "54")
   threads = strokes(stadium, ribbon.thread_color, "5")
   expect posts.size == rolled.sections.size
@@ -39,10 +41,15 @@ fn expect_true_heights(rolled: Wave) {
     level = foot.toward(top, F64(standing) / F64(answered))
     is_dead = rolled.flop is some(flop) and at >= flop
     expect passes_through(if is_dead { threads[0] } else { ribbons[0] }, level)
-    expect beads.count(bead => is_at(bead.center(), level)) == 1
+
+    // A bead that has moved aside is just as high, and is pinned to its place on the post.
+    bead = beads[rolled.sections[..at].count(earlier => earlier.tally.answered() > 0)].center()
+    expect is_at(bead, Point { x: bead.x, y: level.y })
+    expect is_at(bead, level) or pins.any(pin => is_at(pin[0], level) and is_at(pin[1], bead))
+    expect beads.count(each => is_at(each.center(), bead)) == 1
 
     percent = if 0 < 100 * standing < answered { "<1%" } else { "{100 * standing / answered}%" }
-    expect ruler.words_at(stadium, level) == [percent]
+    expect ruler.words_at(stadium, bead) == [percent]
   }
 
   // Between the posts too, each point is straight above the rim, at the same scale.

@@ -1,6 +1,7 @@
 // The labels in the stadium: one for each section, and the loneliest one's name.
 import markup
 import unicode
+import ./beads
 import ./bowl { Area, Point, rim }
 import ./clay
 import ./figures { Figure }
@@ -34,7 +35,7 @@ fn outline_at(angle: F64) -> Point {
 
 // Each label takes the nearest free place outside the outline.
 fn place_labels(rolled: Wave, plan: bowl.Plan) -> List<Area> {
-  var taken = ribbon.obstacles(rolled, plan)
+  var taken = ribbon.obstacles(rolled, plan) + beads.place(rolled, plan).map(bead => bead.room())
   for at, wedge in plan.wedges {
     section = rolled.sections[at]
     wanted = max(

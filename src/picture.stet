@@ -1,5 +1,6 @@
 // Puts the whole picture together.
 import markup
+import ./beads
 import ./bowl
 import ./caption
 import ./crowd { Home }
@@ -31,7 +32,7 @@ pub fn draw(rolled: Wave, unplaced: Size, request: crowd.Request, home: Home = H
   page(story.headline(rolled), description, footer.bottom, body)
 }
 
-// The stadium, with its crowd and its wave.
+// The stadium, with its crowd and its wave. The beads come last, so that nothing covers one.
 pub fn scene(rolled: Wave, group: Size) -> Html {
   modeled = rolled.sections.map(section => figures.of_section(rolled, section, group))
   plan = bowl.plan(modeled.map(section => section.size), rolled.start)
@@ -41,6 +42,7 @@ pub fn scene(rolled: Wave, group: Size) -> Html {
     {spectators.draw(rolled, modeled, plan, group)}
     {ribbon.draw(rolled, plan)}
     {labels.of_loneliest(rolled, modeled, plan)}
+    {beads.draw(rolled, plan)}
     """
 }
 

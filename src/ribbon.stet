@@ -34,7 +34,6 @@ pub fn draw(rolled: Wave, plan: bowl.Plan) -> Html {
     if thread.is_empty() { "" } else { clay.stroke(points(thread), thread_color, 5.0) },
     clay.plump(sausage),
     unmeasured(rolled, plan, ribbon + thread),
-    beads(rolled, plan),
     Html.join(flags),
   ])
 }
@@ -152,7 +151,13 @@ fn plant_flag(fall: Flop, value: Str) -> Flag {
   Flag { foot, top, side, width: min(max(clay.text_width(value, 54.0) + 56.0, 190.0), room) }
 }
 
-// Returns the areas of the flag and the fallen clay, which labels have to keep out of.
+// Returns a chain of small areas along the middle of the ribbon.
+pub fn spine(rolled: Wave, plan: bowl.Plan) -> List<Area> {
+  points(gauge.eased(gauge.course(rolled, plan).ribbon))
+    .map(center => Area { center, width: thickness / 2.0, height: thickness / 2.0 })
+}
+
+// Returns the areas of the flag and the fallen clay, which labels and moved beads keep out of.
 pub fn obstacles(rolled: Wave, plan: bowl.Plan) -> List<Area> {
   (some(flop), some(row)) = (rolled.flop, rolled.died_at()) else return []
   fall = flop_at(plan.wedges[flop].from, rolled.start)
@@ -199,22 +204,4 @@ fn unmeasured(rolled: Wave, plan: bowl.Plan, curve: [Knot]) -> Html {
   }
 
   clay.molded(patches)
-}
-
-// A bead is threaded on each post, at the height of its section's share.
-fn beads(rolled: Wave, plan: bowl.Plan) -> Html {
-  var drawn = List<Html>()
-  for at, section in rolled.sections {
-    lift = gauge.height(section.tally) else continue
-    center = above(plan.wedges[at].angle(0.5), F64(lift))
-    (x, y) = (clay.number(center.x), clay.number(center.y))
-    drawn.push("""
-      <rect x='-34' y='-18' width='68' height='36' rx='18' transform='translate({x} {y})'
-        fill='#fffdf6' stroke='{thread_color}' stroke-width='3'/>
-      """)
-
-    drawn.push(clay.lettering(gauge.percent(section.tally), center, 25.0, 56.0))
-  }
-
-  Html.join(drawn)
 }

@@ -1,10 +1,11 @@
+import ./beads
 import ./helpers { rows_of }
 import ./sections
 
 fn drawn(pattern: Str, count: sections.Count) -> Text {
   rolled = wave.roll(rows_of(pattern), :low, count)
   plan = bowl.plan(rolled.sections.map(section => section.to - section.from), :low)
-  draw(rolled, plan).xml()
+  beads.draw(rolled, plan).xml() + draw(rolled, plan).xml()
 }
 
 fn lettering(svg: Str) -> List<Text> {

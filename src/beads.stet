@@ -1,0 +1,79 @@
+// The beads that give each section's share as a percentage.
+import markup
+import ./bowl { Area, Point }
+import ./clay
+import ./gauge
+import ./ribbon { thread_color }
+import ./wave { Wave }
+
+// `level` is the point on the section's post that's as high as its share. The bead is threaded
+// there if there's room, and is otherwise straight to one side of it.
+pub data Bead { section: Size, level: Point, center: Point }
+
+// A bead's outline, and a little space around it.
+fn room_at(center: Point) -> Area { Area { center, width: 84.0, height: 42.0 } }
+
+pub fn Bead.room(self) -> Area { room_at(@center) }
+
+// At the sides of the bowl the posts line up, so the top of one can be at the foot of the next. The
+// earlier bead then stays on its post, and one of the thread's never lies on the ribbon.
+pub fn place(rolled: Wave, plan: bowl.Plan) -> List<Bead> {
+  var beads = List<Bead>()
+  for section, wedge in plan.wedges {
+    lift = gauge.height(rolled.sections[section].tally) else continue
+    level = gauge.above(wedge.angle(0.5), F64(lift))
+    beads.push(Bead { section, level, center: level })
+  }
+
+  spine = ribbon.spine(rolled, plan)
+  obstacles = ribbon.obstacles(rolled, plan) + spine
+  for at in 0..beads.size {
+    bead = beads[at]
+    is_dead = rolled.flop is some(flop) and bead.section >= flop
+    if beads[..at].any(earlier => earlier.room().overlaps(bead.room()))
+        or (is_dead and spine.any(area => area.overlaps(bead.room()))) {
+      beads[at].center = free_place_beside(bead.level, beads, obstacles)
+    }
+  }
+
+  beads
+}
+
+// Returns the nearest, and of two, the one toward the pitch.
+fn free_place_beside(level: Point, beads: [Bead], obstacles: [Area]) -> Point {
+  step = if level.x < bowl.middle { 5.0 } else { -5.0 }
+  var inward = 0.0
+  loop {
+    inward += step
+    for center in [level.moved(inward, 0.0), level.moved(-inward, 0.0)] {
+      room = room_at(center)
+      if beads.any(bead => bead.room().overlaps(room)) { continue }
+      if not obstacles.any(area => area.overlaps(room)) { return center }
+    }
+  }
+}
+
+pub fn draw(rolled: Wave, plan: bowl.Plan) -> Html {
+  var pins = List<Html>(), drawn = List<Html>()
+  for bead in place(rolled, plan) {
+    if bead.center != bead.level { pins.push(pin(bead)) }
+    drawn.push("""
+      <rect x='-34' y='-18' width='68' height='36' rx='18' fill='#fffdf6'
+        transform='translate({clay.pair(bead.center)})' stroke='{thread_color}' stroke-width='3'/>
+      """)
+
+    percent = gauge.percent(rolled.sections[bead.section].tally)
+    drawn.push(clay.lettering(percent, bead.center, 25.0, 56.0))
+  }
+
+  Html.join(pins + drawn)
+}
+
+// Holds a bead that has moved aside to its place on the post.
+fn pin(bead: Bead) -> Html {
+  (x, y) = (clay.number(bead.level.x), clay.number(bead.level.y))
+  """
+    {clay.stroke([bead.level, bead.center], clay.ink, 4.0)}
+    <circle cx='{x}' cy='{y}' r='8' fill='#fffdf6' stroke='{clay.ink}' stroke-width='3'/>
+    """
+}
