@@ -28,6 +28,7 @@ None.
 14. A file of semicolons never has its decimal mark guessed.
 15. When only one separator gives the header the `--by` column, nothing in the rows can change which
     is used.
+16. Every section's percentage can be read, and it's plain which section it belongs to.
 
 ## Other rules
 - The wave starts at the benches (the lowest values), unless `--from high` is given.

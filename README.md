@@ -33,6 +33,10 @@ counts toward no share. Over 1,000 rows, a figure stands for a group, and the pi
 It exits with 2 for a mistake in the options or the file, and 1 if the picture or the table can't be
 written.
 
+A bead on each post gives its section's percentage. One that would cover another, or put a share from
+after the flop on the ribbon, moves straight to one side, and is pinned to its place on the post. A
+bead that has moved, or lies across another section's post, has the same color as its section's label.
+
 ## Reading the file
 **The separator.** If just one of the four gives the header a column that `--by` names, that one is
 used, whatever the rows hold. If several do, or none, it's guessed from the first 20 rows. That guess
@@ -175,6 +179,8 @@ Besides the jobs that are named above, all of the drawing. The tests read the fi
 measure it:
 - The ribbon, the thread and the beads are as high as each share, and the railing is at half, all the
   way around. The ribbon falls at the flop, beside the flag, or else closes its loop.
+- No bead covers another, and nothing is drawn over one. Each is on its own post alone, or shares a
+  color with its label.
 - Each row is drawn once, in its pose and its seat, in order around the bowl. The name is tied to the
   loneliest, and each label to its section's post.
 - Grouping is stated whenever there is any, and the figures still add up.

@@ -6,9 +6,13 @@ import ./gauge
 import ./ribbon { thread_color }
 import ./wave { Wave }
 
+const white = "#fffdf6"
+const tints: List<Text> = ["#ffd95e", "#8fdcff", "#ffb3d1", "#a5e88f", "#cdb8ff", "#ffb680"]
+
 // `level` is the point on the section's post that's as high as its share. The bead is threaded
-// there if there's room, and is otherwise straight to one side of it.
-pub data Bead { section: Size, level: Point, center: Point }
+// there if there's room, and is otherwise straight to one side of it. If the post alone doesn't
+// show whose it is, it has a `tint`, which its section's label has too.
+pub data Bead { section: Size, level: Point, center: Point, tint: Text? = none }
 
 // A bead's outline, and a little space around it.
 fn room_at(center: Point) -> Area { Area { center, width: 84.0, height: 42.0 } }
@@ -36,7 +40,24 @@ pub fn place(rolled: Wave, plan: bowl.Plan) -> List<Bead> {
     }
   }
 
+  var tinted = 0
+  for edit bead in beads {
+    if is_on_its_post_alone(bead, plan) { continue }
+    bead.tint = tints[tinted % tints.size]
+    tinted += 1
+  }
+
   beads
+}
+
+fn is_on_its_post_alone(bead: Bead, plan: bowl.Plan) -> Bool {
+  posts = plan.wedges.map(wedge => Area {
+    center: gauge.above(wedge.angle(0.5), F64(gauge.railing)),
+    width: 0.0,
+    height: F64(gauge.full) / 10.0,
+  })
+
+  bead.center == bead.level and posts.count(post => post.overlaps(bead.room())) == 1
 }
 
 // Returns the nearest, and of two, the one toward the pitch.
@@ -58,7 +79,7 @@ pub fn draw(rolled: Wave, plan: bowl.Plan) -> Html {
   for bead in place(rolled, plan) {
     if bead.center != bead.level { pins.push(pin(bead)) }
     drawn.push("""
-      <rect x='-34' y='-18' width='68' height='36' rx='18' fill='#fffdf6'
+      <rect x='-34' y='-18' width='68' height='36' rx='18' fill='{bead.tint else white}'
         transform='translate({clay.pair(bead.center)})' stroke='{thread_color}' stroke-width='3'/>
       """)
 
@@ -74,6 +95,6 @@ fn pin(bead: Bead) -> Html {
   (x, y) = (clay.number(bead.level.x), clay.number(bead.level.y))
   """
     {clay.stroke([bead.level, bead.center], clay.ink, 4.0)}
-    <circle cx='{x}' cy='{y}' r='8' fill='#fffdf6' stroke='{clay.ink}' stroke-width='3'/>
+    <circle cx='{x}' cy='{y}' r='8' fill='{bead.tint else white}' stroke='{clay.ink}' stroke-width='3'/>
     """
 }

@@ -8,6 +8,14 @@ fn is_bead(element: Element) -> Bool {
   element.is_a("rect") and element.get("stroke") == ribbon.thread_color
 }
 
+// Returns each section's label, which is where its string begins.
+fn labels_in(stadium: [Element]) -> List<Element> {
+  plaques = stadium.filter(each => each.is_a("rect"))
+  strokes(stadium, "#5b468e", "3").map(string => {
+    copy (plaques.first_where(each => is_at(each.center(), string[0])) else panic("it's untied"))
+  })
+}
+
 fn covers(bead: Element, other: Element) -> Bool {
   outlines = 2.0 * bead.number("stroke-width")
   (across, down) = (bead.center().x - other.center().x, bead.center().y - other.center().y)
@@ -65,13 +73,24 @@ fn expect_readable_beads(rolled: Wave) {
   }
 
   // No bead covers a label, and nothing is drawn after the beads and their words.
-  for plaque in stadium.filter(each => each.is_a("rect") and each.get("fill") == clay.cream) {
-    expect not beads.any(bead => covers(bead, plaque))
-  }
-
+  expect labels_in(stadium).all(label => not beads.any(bead => covers(bead, label)))
   expect stadium.find_where(is_bead) == stadium.size - 2 * beads.size
 }
 
 test "with any sections, every bead can be read, and is level with its share" (seed: u64) {
   expect_readable_beads(random_wave(seed))
+}
+
+test "a bead is on its own post alone, or has a color that only its label has nearby" (seed: u64) {
+  stadium = stadium_for(random_wave(seed))
+  (labels, posts) = (labels_in(stadium), strokes(stadium, "#5b468e", "7"))
+  for at, bead in stadium.filter(is_bead) {
+    Point { x, y } = bead.center()
+    touched =
+      posts.filter(post => (post[0].x - x).abs() < 39.0 and post[1].y - 20.0 < y < post[0].y + 20.0)
+    if touched == [posts[at]] { continue }
+    nearby = labels[max(at - 5, 0)..min(at + 6, labels.size)]
+    expect labels[at].get("fill") == bead.get("fill")
+    expect nearby.count(label => label.get("fill") == bead.get("fill")) == 1
+  }
 }

@@ -12,13 +12,15 @@ import ./wave { Wave }
 
 const label_height = 74.0
 
-// Each label is tied to its section's post.
+// Each label is tied to its section's post, and has any tint that its bead has.
 pub fn of_sections(rolled: Wave, plan: bowl.Plan) -> Html {
   var strings = List<Html>(), plaques = List<Html>(), words = List<Html>()
+  threaded = beads.place(rolled, plan)
   for at, area in place_labels(rolled, plan) {
     (section, angle) = (rolled.sections[at], plan.wedges[at].angle(0.5))
     strings.push(clay.stroke([area.center, outline_at(angle)], "#5b468e", 3.0))
-    plaques.push(clay.plaque(area, clay.cream))
+    tint = threaded.first_where(bead => bead.section == at)?.tint
+    plaques.push(clay.plaque(area, tint else clay.cream))
     (range, count) = (story.range(rolled, section, " – "), story.fraction(section.tally))
     room = area.width - 20.0
     words.push(clay.lettering(range, area.center.moved(0.0, -15.0), 28.0, room))
