@@ -35,8 +35,8 @@ pub fn place(rolled: Wave, plan: bowl.Plan) -> List<Bead> {
     bead = beads[at]
     is_dead = rolled.flop is some(flop) and bead.section >= flop
     if beads[..at].any(earlier => earlier.room().overlaps(bead.room()))
-        or (is_dead and spine.any(area => area.overlaps(bead.room()))) {
-      beads[at].center = free_place_beside(bead.level, beads, obstacles)
+        or (is_dead and is_on_ribbon(bead, spine)) {
+      beads[at].center = free_place_beside(bead, beads, obstacles)
     }
   }
 
@@ -50,6 +50,11 @@ pub fn place(rolled: Wave, plan: bowl.Plan) -> List<Bead> {
   beads
 }
 
+// A bead whose end just touches the ribbon doesn't count.
+fn is_on_ribbon(bead: Bead, spine: [Area]) -> Bool {
+  spine.any(area => area.overlaps(Area { center: bead.center, width: 36.0, height: 36.0 }))
+}
+
 fn is_on_its_post_alone(bead: Bead, plan: bowl.Plan) -> Bool {
   posts = plan.wedges.map(wedge => Area {
     center: gauge.above(wedge.angle(0.5), F64(gauge.railing)),
@@ -61,14 +66,14 @@ fn is_on_its_post_alone(bead: Bead, plan: bowl.Plan) -> Bool {
 }
 
 // Returns the nearest, and of two, the one toward the pitch.
-fn free_place_beside(level: Point, beads: [Bead], obstacles: [Area]) -> Point {
-  step = if level.x < bowl.middle { 5.0 } else { -5.0 }
+fn free_place_beside(bead: Bead, beads: [Bead], obstacles: [Area]) -> Point {
+  step = if bead.level.x < bowl.middle { 5.0 } else { -5.0 }
   var inward = 0.0
   loop {
     inward += step
-    for center in [level.moved(inward, 0.0), level.moved(-inward, 0.0)] {
+    for center in [bead.level.moved(inward, 0.0), bead.level.moved(-inward, 0.0)] {
       room = room_at(center)
-      if beads.any(bead => bead.room().overlaps(room)) { continue }
+      if beads.any(other => other != bead and other.room().overlaps(room)) { continue }
       if not obstacles.any(area => area.overlaps(room)) { return center }
     }
   }
