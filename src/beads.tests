@@ -1,7 +1,5 @@
 // Finds the beads in the finished picture, and checks that each can be read.
-import random
-import ./crowd { Row }
-import ./helpers { row, rows_of }
+import ./helpers { random_wave, rows_of }
 import ./ruler { Element, distance, is_at, stadium_for, strokes }
 
 fn is_bead(element: Element) -> Bool {
@@ -29,25 +27,6 @@ test "the bead after the flop doesn't cover the one before it" {
   beads = stadium_for(wave.roll(rows, :low, 24)).filter(is_bead)
   expect beads.size == 24
   for at, bead in beads { expect not beads[..at].any(earlier => covers(bead, earlier)) }
-}
-
-// Each section has a value of its own. One has a heap of coats, which squeezes the others together.
-fn random_wave(seed: u64) -> Wave {
-  var rng = random.new(seed), rows = List<Row>()
-  count = if rng.chance(0.5) { 24 } else { 1 + rng.below(24) }
-  (alive, heaped) = (rng.below(count + 1), rng.below(count))
-  for at in 0..count {
-    standing = if at < alive { 2 + rng.below(3) } else { rng.below(5) }
-    for seat in 0..4 {
-      rows.push(row(u8(at), if seat < standing { :stands } else { :sits }))
-    }
-
-    if at == heaped {
-      rows.grow_by([0, 20, 100, 600][rng.below(4)], row(u8(at), :missing))
-    }
-  }
-
-  wave.roll(rows, if rng.chance(0.5) { :low } else { :high }, 24)
 }
 
 fn expect_readable_beads(rolled: Wave) {

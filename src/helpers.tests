@@ -1,7 +1,9 @@
+import random
 import ./crowd { Row }
 import ./outcome { Outcome, Rules }
 import ./question { Answer }
 import ./split
+import ./wave { Wave }
 
 pub fn row(value: u8, answer: Answer) -> Row {
   Row { key: value, written: "{value}", name: "fan {value}", answer }
@@ -55,4 +57,23 @@ pub fn outcomes_of(
   rules: Rules = Rules { start: :low, count: none, aisles: [] },
 ) -> List<Outcome> {
   outcome.of_parts(split.into_parts(crowd.read(file, request)), rules)
+}
+
+// Each section has a value of its own. One has a heap of coats, which squeezes the others together.
+pub fn random_wave(seed: u64) -> Wave {
+  var rng = random.new(seed), rows = List<Row>()
+  count = if rng.chance(0.5) { 24 } else { 1 + rng.below(24) }
+  (alive, heaped) = (rng.below(count + 1), rng.below(count))
+  for at in 0..count {
+    standing = if at < alive { 2 + rng.below(3) } else { rng.below(5) }
+    for seat in 0..4 {
+      rows.push(row(u8(at), if seat < standing { :stands } else { :sits }))
+    }
+
+    if at == heaped {
+      rows.grow_by([0, 20, 100, 600][rng.below(4)], row(u8(at), :missing))
+    }
+  }
+
+  wave.roll(rows, if rng.chance(0.5) { :low } else { :high }, 24)
 }

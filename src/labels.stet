@@ -59,7 +59,7 @@ fn place_labels(rolled: Wave, plan: bowl.Plan) -> List<Area> {
 fn places_near(angle: F64, width: F64) -> List<Area> {
   var places = List<(F64, Area)>()
   for layer in 0..3 {
-    for slide in -16..=16 {
+    for slide in -32..=32 {
       slid = angle + F64(slide) * 0.025
       outward = Point { x: -slid.sin() * rim.half_depth, y: slid.cos() * rim.half_width }
       length = outward.x.hypot(outward.y)

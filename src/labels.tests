@@ -1,6 +1,7 @@
 import ./bands
 import ./cell
 import ./crowd { Row }
+import ./helpers
 import ./sections
 
 test "labels cover neither each other nor the flag, wherever the wave dies" {
@@ -52,6 +53,12 @@ test "nor with the longer names of the user's bands" {
 
     expect_clear_labels(wave.roll_in_bands(rows, start, bands.read(days[1..], :point)))
   }
+}
+
+test "nor where long labels of narrow sections have to make way for beads" {
+  rolled = helpers.random_wave(u64(each(0..600)))
+  rows = rolled.rows.map(row => Row { ..row, written: "$1,000,000,000.{row.written}" })
+  expect_clear_labels(wave.roll(rows.sorted_by(row => row.key), rolled.start, 24))
 }
 
 fn expect_clear_labels(rolled: Wave) {
