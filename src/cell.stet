@@ -9,6 +9,8 @@ pub table Kind | noun: Str {
   date         | "a date"
 }
 
+const mark_bytes = ascii_set(".,")
+const digit_bytes = ascii_set("0123456789")
 const currency_signs: List<Char> = ['$', '£', '€', '¥', '₹']
 
 // The signs that a number is written with. `currencies` has a bit for each of `currency_signs`.
@@ -47,7 +49,7 @@ const no_words: List<Text> = ["no", "n", "false", "f", "0", "0.0"]
 // Returns the form in which cells and column names are compared.
 pub fn folded(text: Str) -> Text {
   key = unicode.name_key(text)
-  if key.is_ascii() { return key }
+  if key.is_ascii() or not (key.contains("ı") or key.contains("\u{307}")) { return key }
 
   // Turkish pairs i with İ and ı with I, so all four are one letter. The key of İ is i and a dot.
   unicode.nfc(key.replace("ı", "i").replace("i\u{307}", "i"))
@@ -83,7 +85,9 @@ pub fn value(text: Str, mark: DecimalMark) -> Value? {
 
 // Says whether the two decimal marks make two different numbers of the text, as they do of 1.200.
 pub fn is_two_numbers(text: Str) -> Bool {
-  (text.has('.') or text.has(','))
+  // This spares most cells a second reading: a mark can only part thousands if three digits follow.
+  mark = text.find_in(mark_bytes) else return false
+  text.skip(mark + 1, digit_bytes) == mark + 4
     and value(text, :comma) is some(one)
     and value(text, :point) is some(other)
     and one.key != other.key
