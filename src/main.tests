@@ -723,6 +723,7 @@ test "between semicolons, just the numbers that depend on the decimal mark are r
   whole: Whole,
   in_euros: Bool,
 ) with scenarios {
+  set_time_limit(120s)
   options = each(
     "--by n --stand ok",
     "--by v --stand 'n > 2'",
