@@ -70,6 +70,9 @@ None.
 - Names come from a column called "name", or one that ends in "name", or the first column if it isn't
   being measured. The column of `--each` is passed over, unless `--name` gives it. Otherwise a row is
   named by its line in the whole file. A tag shows up to 40 letters.
+- Of two beads that would overlap, the one that the wave meets first stays on its post. The other
+  takes the nearest free place to either side. Their six colors are used in turn, and only pair a bead
+  with its label.
 - Percentages are rounded down, so 49.9% never reads as 50%.
 - A group has one answer and one section, and is 2, 5, 10, 20… rows. The loneliest is never grouped.
 - A cell that says `(blank)` is in one crowd with the blank cells. No other missing mark is.

@@ -117,7 +117,8 @@ below:
 - **Reading.** That's splitting the file into rows, finding the columns and tests that the options
   name, and understanding a cell as a number, a date, a yes, a no, a missing mark or a crowd's name.
   It includes every comparison, even `= no`, so **whether a row passes `--stand` or `--where` is only
-  tested**. So is reading the aisles, and refusing unlike units.
+  tested**. So is choosing the separator, matching words in any case, reading the aisles, and
+  refusing unlike units or a doubtful decimal mark.
 - **Writing.** That's all of the drawing, and the text of the summary and the table.
 
 The rules hold in every run that succeeds. That the program never crashes, and never refuses a good
