@@ -945,3 +945,113 @@ test "a damaged file is drawn or refused, and never crashes" (position: u16, new
     }
   })
 }
+
+test "the example's table has twelve sections, and its lost property" with scenarios {
+  with_tool(() => {
+    result = run_command("--example --table")
+    expect result.exit_code == 0 and result.stdout == """
+      crowd,section,standing,seated,coats,wave
+      ,£5 to £9,22,2,1,alive
+      ,£10 to £14,23,1,1,alive
+      ,£15 to £19,22,3,0,alive
+      ,£20 to £26,19,4,2,alive
+      ,£27 to £34,21,3,1,alive
+      ,£35 to £44,17,8,0,alive
+      ,£45 to £57,15,9,1,alive
+      ,£58 to £74,6,18,1,dies
+      ,£75 to £95,4,19,2,dead
+      ,£96 to £130,3,22,0,dead
+      ,£135 to £195,1,23,1,dead
+      ,£200 to £400,1,22,2,dead
+      ,,0,0,4,
+
+      """
+    expect result.stderr.contains("The loneliest one standing is Lady Winifred Plumb, at £300.")
+  })
+}
+
+test "a file of tabs can have a byte-order mark, decimal commas and its own names" with scenarios {
+  file = "\u{feff}id\tnick\tspend\tback\r\n1\tAnn\t9,5\tyes\r\n2\tBo\t1.200\tno\r\n"
+    + "3\tCy\t1.200,00\tno\r\n4\tDi\t2.000,5\tyes\r\n"
+  options = "--by spend --stand back --name nick --decimal-comma --sections 3"
+  with_tool(() => {
+    summary = expect_table(file, options, [
+      `,"9,5",1,0,0,alive`,
+      ",1.200,0,2,0,dies",
+      `,"2.000,5",1,0,0,dead`,
+    ])
+
+    expect summary.last() == "The loneliest one standing is Di, at 2.000,5."
+  })
+}
+
+test "a wave that dies at the benches names its loneliest, and then suggests --from high"
+    with scenarios {
+  with_tool(() => {
+    summary = expect_table("x,s\n1,no\n2,no\n3,yes\n4,yes\n", "--by x --stand s", [
+      ",1 to 2,0,2,0,dies",
+      ",3 to 4,2,0,0,dead",
+    ])
+
+    expect summary[2..] == [
+      "The loneliest one standing is line 4, at 3.",
+      "The other end is on its feet: try --from high.",
+    ]
+  })
+}
+
+test "a wave survives a dead heat and a section of coats, in a file of bars" with scenarios {
+  with_tool(() => {
+    summary = expect_table("x|s\n1|yes\n1|no\n2|\n3|TRUE\n", "--by x --stand s --sections 3", [
+      ",1,1,1,0,alive",
+      ",2,0,0,1,alive",
+      ",3,1,0,0,alive",
+    ])
+
+    expect summary[0].ends_with("At least half stand in every section that answered.")
+  })
+}
+
+test "lost property can tip a crowd into groups, which is said before the loneliest"
+    with scenarios {
+  file = "x,s\n" + "1,y\n".repeat(500) + "2,n\n".repeat(494) + "2,y\n" + ",y\n".repeat(6)
+  with_tool(() => {
+    summary =
+      expect_table(file, "--by x --stand s", [",1,500,0,0,alive", ",2,1,494,0,dies", ",,0,0,6,"])
+    expect summary[1..] == [
+      "1,001 rows: 501 standing, 494 seated, 6 with no value to seat them by.",
+      "Each figure is up to 2 rows of one section with the same answer, and is smaller if it has "
+        + "fewer. Heights count every row.",
+      "The loneliest one standing is line 996, at 2.",
+    ]
+  })
+}
+
+test "007 and 7 are one number to --where, but two crowds to --each" with scenarios {
+  file = "x,s,store\n1,yes,7\n2,no,007\n3,yes,8\n"
+  options = "--by x --stand s --where 'store = 007' --each store"
+  with_tool(() => {
+    summary = expect_table(file, options, ["007,2,0,1,0,dies", "7,1,1,0,0,alive"])
+    expect summary.last() == `1 row stayed home, failing "store = 007".`
+  })
+}
+
+test "a date can't be seated after a zero, though zero goes with any unit" with scenarios {
+  with_tool(() => {
+    expect_refusal(
+      "- --by x --stand s --table",
+      `line 3: expected a number for x, but found "2026-01-01"`,
+      "x,s\n0,yes\n2026-01-01,no\n",
+    )
+  })
+}
+
+test "both decimal marks at once are refused, even if no number needs one" with scenarios {
+  with_tool(() => {
+    expect_refusal(
+      "- --by x --stand s --decimal-comma --decimal-point --table",
+      "give either --decimal-comma or --decimal-point, and not both",
+      "x;s\n1;yes\n",
+    )
+  })
+}
