@@ -2,7 +2,9 @@
 import time
 import unicode
 
-pub type DecimalMark = point | comma
+// A mark that's `unstated` is read as a point. It's kept apart so that a file in which that would
+// be a guess can refuse the numbers that depend on it.
+pub type DecimalMark = point | comma | unstated
 
 pub table Kind | noun: Str {
   number       | "a number"
@@ -105,7 +107,7 @@ fn unit_of(text: Str) -> Unit {
 // Says whether the text may be a value of this kind, even if it's in a form that `value` refuses.
 pub fn could_be(text: Str, kind: Kind) -> Bool {
   match kind {
-    :number => DecimalMark.all.any(mark => value(text, mark)?.kind == Kind.number)
+    :number => [DecimalMark.point, :comma].any(mark => value(text, mark)?.kind == Kind.number)
     :date => text.bytes.any(byte => byte.is_digit())
   }
 }
@@ -118,7 +120,7 @@ fn number(text: Str, mark: DecimalMark) -> F64? {
   bare = unicode.trim_where(before_unit else text, is_unit)
   signed = if before_unit is none { "{bare}" } else { "-{bare}" }
   (point, grouping): (Str, Str) = match mark {
-    :point => (".", ",")
+    :point | :unstated => (".", ",")
     :comma => (",", ".")
   }
 

@@ -24,7 +24,7 @@ fn money(cents: Int, mark: DecimalMark) -> Text {
   sign = if cents < 0 { "-" } else { "" }
   (whole, fraction) = ((cents.abs() / 100).with_commas(), (cents.abs() % 100).zero_pad(2))
   match mark {
-    :point => "{sign}${whole}.{fraction}"
+    :point | :unstated => "{sign}${whole}.{fraction}"
     :comma => "{sign}{whole.replace(",", ".")},{fraction} €"
   }
 }

@@ -11,17 +11,15 @@ const separators: List<csv.Separator> = [',', ';', '\t', '|']
 const line_breaks = ascii_set("\r\n")
 
 // What the user asked for. `by`, `name` and `each` are columns, and `stand` and `filter` are
-// questions. `filter` is from --where, and `mark` is none if the user named no decimal mark.
+// questions. `filter` is from --where.
 pub data Request {
   by: Text,
   stand: Text,
   name: Text? = none,
-  mark: cell.DecimalMark? = none,
+  mark: cell.DecimalMark = :unstated,
   each: Text? = none,
   filter: Text? = none,
 }
-
-pub fn Request.mark_or_point(self) -> cell.DecimalMark { @mark else :point }
 
 // `key` orders the rows, and `written` is the same value as the file spells it. With --each,
 // `crowd` is the number of the row's crowd.
@@ -58,14 +56,14 @@ pub type Problem =
   | bad_cell(line: Int, column: Text, found: Text, expected: Text)
   | two_numbers(line: Int, column: Text, found: Text)
 
-// If `is_mark_in_doubt`, a number is only read if the decimal mark makes no difference to it.
+// If `mark` is still unstated here, a number is only read if the mark makes no difference to it.
 data Columns {
   by: Size,
   question: Question,
   filter: Question?,
   name: Size?,
   each: Size?,
-  is_mark_in_doubt: Bool,
+  mark: cell.DecimalMark,
 }
 
 // The first seating value in some unit. Whatever clashes with a later one clashes with this too.
@@ -216,7 +214,7 @@ fn read_rows(edit reader: csv.Reader, columns: Columns, request: Request) -> Cro
     }
 
     check_mark(reader, columns, columns.by)
-    value = cell.value(written, request.mark_or_point())
+    value = cell.value(written, columns.mark)
       else fail bad_cell(reader, columns.by, kind?.noun else "a number or a date like 2026-12-31")
     if kind is some(first) and first != value.kind { fail bad_cell(reader, columns.by, first.noun) }
     kind = value.kind
@@ -262,7 +260,7 @@ fn ask(reader: csv.Reader, columns: Columns, asked: Question) -> Answer {
 
 // Fails if reading the cell as a number would take a guess at its decimal mark.
 fn check_mark(reader: csv.Reader, columns: Columns, column: Size) {
-  if columns.is_mark_in_doubt and cell.is_two_numbers(reader.row[column]) {
+  if columns.mark is :unstated and cell.is_two_numbers(reader.row[column]) {
     fail Problem.two_numbers(reader.line, reader.names[column], reader.row[column])
   }
 }
@@ -272,16 +270,21 @@ fn bad_cell(reader: csv.Reader, column: Size, expected: Str) -> Problem {
 }
 
 fn find_columns(names: [Text], request: Request, separator: csv.Separator) -> Columns {
-  // Spreadsheets that write semicolons mostly write a decimal comma, though not all do.
-  is_mark_in_doubt = separator == ';' and request.mark is none
-  mark = request.mark_or_point()
+  // Spreadsheets that write semicolons mostly write a decimal comma, though not all do. In any
+  // other file, it's safe to take the mark for a point.
+  mark: cell.DecimalMark = if request.mark is :unstated and separator != ';' {
+    :point
+  } else {
+    request.mark
+  }
+
   by = find_column(names, request.by)
   asked = parse_test("--stand", request.stand, names, mark)
   filter = request.filter.map(text => parse_test("--where", text, names, mark))
   each: Size? = if request.each is some(wanted) { find_column(names, wanted) } else { none }
   if request.name is some(wanted) {
     name = find_column(names, wanted)
-    return Columns { by, question: asked, filter, name, each, is_mark_in_doubt }
+    return Columns { by, question: asked, filter, name, each, mark }
   }
 
   // The column of crowds is left unnamed here, so that it can't be picked.
@@ -290,7 +293,7 @@ fn find_columns(names: [Text], request: Request, separator: csv.Separator) -> Co
   // The first column of a table usually says who a row is, unless it's one of the measurements.
   first: Size? = if by == 0 or asked.column == 0 or each == 0 { none } else { 0 }
   name = question.find_column(others, "name") else others.find_where(is_a_name) else first
-  Columns { by, question: asked, filter, name, each, is_mark_in_doubt }
+  Columns { by, question: asked, filter, name, each, mark }
 }
 
 fn parse_test(option: Str, text: Str, names: [Text], mark: cell.DecimalMark) -> Question {

@@ -77,12 +77,12 @@ fn request_of(options: Options) -> crowd.Request {
   }
 }
 
-fn mark_of(options: Options) -> cell.DecimalMark? {
+fn mark_of(options: Options) -> cell.DecimalMark {
   if options.decimal_comma and options.decimal_point {
     fail Refusal { message: "give either --decimal-comma or --decimal-point, and not both" }
   }
 
-  if options.decimal_comma { :comma } else if options.decimal_point { :point } else { none }
+  if options.decimal_comma { :comma } else if options.decimal_point { :point } else { :unstated }
 }
 
 // cli would keep the last of two, and if the option were a list, --help would say it can be
@@ -254,7 +254,7 @@ fn run(options: Options) {
 
   check_one_filter()
   request = request_of(options)
-  aisles = aisles_of(options, request.mark_or_point())
+  aisles = aisles_of(options, request.mark)
   out = options.out?.path()
   whole = {
     bytes = read_input(options.file)
