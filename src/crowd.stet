@@ -2,7 +2,7 @@
 import csv
 import unicode
 import ./cell
-import ./question { Answer, Question }
+import ./question { Answer, BadQuestion, Question, UnknownColumn }
 import ./roster { Roster }
 
 pub const max_crowds = 12
@@ -48,13 +48,11 @@ pub type Problem =
   | all_home
   | no_answers
   | too_many_crowds(count: Size, column: Text)
-  | unknown_column(wanted: Text, names: List<Text>)
-  | no_column(option: Text)
-  | unknown_symbol(option: Text, symbol: Text)
-  | no_target(option: Text)
-  | unreadable_target(option: Text, target: Text)
   | bad_cell(line: Int, column: Text, found: Text, expected: Text)
   | two_numbers(line: Int, column: Text, found: Text)
+
+// The option, which is --stand or --where, was given a test that can't be asked.
+pub data BadTest { option: Text, reason: BadQuestion }
 
 // If `mark` is still unstated here, a number is only read if the mark makes no difference to it.
 data Columns {
@@ -297,22 +295,14 @@ fn find_columns(names: [Text], request: Request, separator: csv.Separator) -> Co
 }
 
 fn parse_test(option: Str, text: Str, names: [Text], mark: cell.DecimalMark) -> Question {
-  question.parse(text, names, mark) catch e {
-    fail match e {
-      :unknown_column(wanted) => Problem.unknown_column(wanted, names)
-      :no_column => Problem.no_column(option)
-      :unknown_symbol(symbol) => Problem.unknown_symbol(option, symbol)
-      :no_target => Problem.no_target(option)
-      :unreadable_target(target) => Problem.unreadable_target(option, target)
-    }
-  }
+  question.parse(text, names, mark) catch BadQuestion(reason) { fail BadTest { option, reason } }
 }
 
 // Accepts "Full name" and "user_name", but not "tournament".
 fn is_a_name(column: Text) -> Bool { cell.folded(column).ends_with("name") }
 
 fn find_column(names: [Text], wanted: Str) -> Size {
-  question.find_column(names, wanted) else fail Problem.unknown_column(wanted, names)
+  question.find_column(names, wanted) else fail UnknownColumn { wanted, names }
 }
 
 fn name_of(reader: csv.Reader, column: Size?) -> Text {

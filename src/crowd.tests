@@ -75,7 +75,7 @@ test "if several separators give the header that column, or none does, the rows 
   header = "spend,back,note;back;spend\n"
   expect read(header + "1,yes,a\n2,no,b\n", by_spend).rows.size == 2
   expect read(header + "a;yes;1\nb;no;2\n", by_spend).rows.size == 2
-  expect read("cost;back\n1;yes\n", by_spend) fails Problem.unknown_column(_, ["cost", "back"])
+  expect read("cost;back\n1;yes\n", by_spend) fails UnknownColumn { names: ["cost", "back"], .. }
 }
 
 test "a row that fits another separator is refused, and doesn't change which is used" {
@@ -150,7 +150,7 @@ test "more than 12 crowds are refused, and all of them are counted" {
 test "a file of several crowds is checked as a whole" {
   expect read("plan,spend,back\na,$1,yes\nb,£2,no\n", by_plan) fails Problem.bad_cell(3, _, _, _)
   expect read("plan,spend,back\na,1,\nb,,no\n", by_plan) fails Problem.no_answers
-  expect read("spend,back\n1,yes\n", by_plan) fails Problem.unknown_column("plan", _)
+  expect read("spend,back\n1,yes\n", by_plan) fails UnknownColumn { wanted: "plan", .. }
 }
 
 test "a cell that can't be read is refused, with its line" {
@@ -178,7 +178,7 @@ test "a cell that can't be read is refused, with its line" {
 test "a file with nothing to measure is refused" {
   expect read(each("", "spend,back\n"), by_spend) fails Problem.no_rows
   expect read("spend,back\n1,\n,yes\n", by_spend) fails Problem.no_answers
-  expect read("cost,back\n1,yes\n", by_spend) fails Problem.unknown_column("spend", _)
+  expect read("cost,back\n1,yes\n", by_spend) fails UnknownColumn { wanted: "spend", .. }
 }
 
 const paying = Request { ..by_spend, filter: "trial = no" }

@@ -9,6 +9,7 @@ import ./crowd
 import ./grid
 import ./outcome
 import ./picture
+import ./question
 import ./scoresheet
 import ./sections
 import ./split
@@ -102,18 +103,20 @@ fn explain(problem: crowd.Problem) -> Text {
     :no_answers => "no row has both a value to be seated by and an answer"
     :too_many_crowds(count, column) =>
       "{column} makes {count.with_commas()} crowds, and --each can show {crowd.max_crowds}"
-    :unknown_column(wanted, names) => "no column is called \"{wanted}\". There's {names.join(", ")}"
-    :no_column(option) => "{option} needs to begin with a column, as in \"score >= 50\""
-    :unknown_symbol(option, symbol) =>
-      "{option} compares by =, !=, <, <=, > or >=, and not by \"{symbol}\""
-    :no_target(option) => "{option} needs something to compare with, as in \"score >= 50\""
-    :unreadable_target(option, target) =>
-      "{option} needs a number or a date in place of \"{target}\""
     :bad_cell(line, column, found, expected) =>
       "line {line}: expected {expected} for {column}, but found \"{found}\""
     :two_numbers(line, column, found) =>
       "line {line}: \"{found}\" for {column} could be either of two numbers: "
         + "give --decimal-comma or --decimal-point"
+  }
+}
+
+fn explain_test(option: Str, reason: question.BadQuestion) -> Text {
+  match reason {
+    :no_column => "{option} needs to begin with a column, as in \"score >= 50\""
+    :unknown_symbol(symbol) => "{option} compares by =, !=, <, <=, > or >=, and not by \"{symbol}\""
+    :no_target => "{option} needs something to compare with, as in \"score >= 50\""
+    :unreadable_target(target) => "{option} needs a number or a date in place of \"{target}\""
   }
 }
 
@@ -209,6 +212,9 @@ fn read_crowd(bytes: [u8], request: crowd.Request) -> crowd.Crowd {
     fail Refusal {
       message: match e {
         crowd.Problem(problem) => explain(problem)
+        crowd.BadTest(bad) => explain_test(bad.option, bad.reason)
+        question.UnknownColumn(unknown) =>
+          "no column is called \"{unknown.wanted}\". There's {unknown.names.join(", ")}"
         csv.ParseError(broken) => "{broken}"
       },
     }

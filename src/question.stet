@@ -23,12 +23,10 @@ data Target { typed: Text, folded: Text, value: cell.Value? }
 
 pub type Question { pub readonly column: Size, check: Check, mark: cell.DecimalMark }
 
-pub type BadQuestion =
-  | no_column
-  | unknown_column(Text)
-  | unknown_symbol(Text)
-  | no_target
-  | unreadable_target(Text)
+pub type BadQuestion = no_column | unknown_symbol(Text) | no_target | unreadable_target(Text)
+
+// A question or an option asked for a column, and the file has only these `names`.
+pub data UnknownColumn { wanted: Text, names: List<Text> }
 
 // A cell that the question can't be asked of.
 pub data Unreadable { expected: Text }
@@ -54,7 +52,7 @@ pub fn parse(text: Str, names: [Text], mark: cell.DecimalMark) -> Question {
   }
 
   name_end = text.find_in(symbol_bytes) else text.size
-  fail BadQuestion.unknown_column(text[..name_end].trim())
+  fail UnknownColumn { wanted: text[..name_end].trim(), names }
 }
 
 // In `left=<NA>`, the < belongs to the missing mark.

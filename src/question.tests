@@ -213,7 +213,7 @@ test "a word may begin with a symbol, after a space" {
 }
 
 test "a question that can't be asked is refused" {
-  expect parse("height > 3", columns, :point) fails BadQuestion.unknown_column("height")
+  expect parse("height > 3", columns, :point) fails UnknownColumn { wanted: "height", .. }
   expect parse("score >", columns, :point) fails BadQuestion.no_target
   expect parse("score > high", columns, :point) fails BadQuestion.unreadable_target("high")
 }
