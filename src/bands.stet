@@ -3,6 +3,7 @@ import unicode
 import ./cell
 import ./crowd { Row }
 import ./sections { Section }
+import ./units
 
 // That makes 24 bands, which is as many as have room for their labels.
 pub const max_aisles = 23
@@ -36,7 +37,7 @@ pub fn read(given: [Text], mark: cell.DecimalMark) -> List<Aisle> {
 }
 
 // Fails unless every aisle can be compared with every seating value.
-pub fn check(aisles: [Aisle], samples: [crowd.Sample]) {
+pub fn check(aisles: [Aisle], samples: [units.Sample]) {
   for aisle in aisles {
     unlike = samples.first_where(sample => not can_compare(aisle.value, sample.value)) else continue
     fail Problem.unlike_value(aisle.typed, unlike.written)

@@ -139,3 +139,6 @@ fn is_well_grouped(whole: Str, grouping: Str) -> Bool {
     and groups[1..].all(group => group.size == 3)
     and groups.all(group => group.bytes.all(byte => byte.is_digit()))
 }
+
+// A cell that can't be read as what it's needed for.
+pub data Unreadable { expected: Text }

@@ -4,6 +4,7 @@ import unicode
 import ./cell
 import ./question { Answer, BadQuestion, Question, UnknownColumn }
 import ./roster { Roster }
+import ./units
 
 pub const max_crowds = 12
 
@@ -31,7 +32,7 @@ pub data Crowd {
   rows: List<Row>,
   unplaced: Size,
   entries: List<roster.Entry>,
-  samples: List<Sample>,
+  samples: List<units.Sample>,
   home: Home,
   absent: Absent? = none,
 }
@@ -63,9 +64,6 @@ data Columns {
   each: Size?,
   mark: cell.DecimalMark,
 }
-
-// The first seating value in some unit. Whatever clashes with a later one clashes with this too.
-pub data Sample { value: cell.Value, written: Text }
 
 // No row has a lower value than one before it.
 pub spec fn is_rising(rows: [Row]) -> Bool {
@@ -191,7 +189,7 @@ fn read_rows(edit reader: csv.Reader, columns: Columns, request: Request) -> Cro
       and every at, row in result.rows { answer_of.calls[at].result == row.answer }
   }
 
-  var rows = List<Row>(), unplaced = 0, kind: cell.Kind? = none, samples = List<Sample>()
+  var rows = List<Row>(), unplaced = 0, samples = List<units.Sample>()
   var crowds = Roster.new(), home = Home { test: request.filter }
   while reader.next() {
     invariant rows.size + unplaced + home.failing + home.unanswered == csv.Reader.next.calls.size
@@ -212,16 +210,8 @@ fn read_rows(edit reader: csv.Reader, columns: Columns, request: Request) -> Cro
     }
 
     check_mark(reader, columns, columns.by)
-    value = cell.value(written, columns.mark)
-      else fail bad_cell(reader, columns.by, kind?.noun else "a number or a date like 2026-12-31")
-    if kind is some(first) and first != value.kind { fail bad_cell(reader, columns.by, first.noun) }
-    kind = value.kind
-    if samples.first_where(sample => sample.value.clashes_with(value)) is some(earlier) {
-      fail bad_cell(reader, columns.by, "the same unit as the earlier \"{earlier.written}\"")
-    }
-
-    if samples.all(sample => sample.value.unit != value.unit) {
-      samples.push(Sample { value, written })
+    value = units.read(written, columns.mark, edit samples) catch e {
+      fail bad_cell(reader, columns.by, e.expected)
     }
 
     answer = answer_of(reader, columns)

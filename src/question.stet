@@ -1,5 +1,5 @@
 // The test that brings a row to its feet, such as `came_back` or `score >= 50`.
-import ./cell
+import ./cell { Unreadable }
 
 pub type Answer = stands | sits | missing
 
@@ -27,9 +27,6 @@ pub type BadQuestion = no_column | unknown_symbol(Text) | no_target | unreadable
 
 // A question or an option asked for a column, and the file has only these `names`.
 pub data UnknownColumn { wanted: Text, names: List<Text> }
-
-// A cell that the question can't be asked of.
-pub data Unreadable { expected: Text }
 
 // Finds a column by its exact name, or else by a name that differs only in case and spaces.
 pub fn find_column(names: [Text], wanted: Str) -> Size? {

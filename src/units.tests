@@ -1,6 +1,7 @@
 // Tries numbers in every unit against each other, in the test and among the seating values.
 import ./crowd { Problem, Request }
 import ./question { Answer }
+import ./cell
 
 table Unit | before: Str | after: Str {
   bare     | ""          | ""
@@ -50,7 +51,7 @@ test "under every comparison, a cell is refused if it clashes with the test, and
       ] {
         asked = question.parse("x {symbol} {target.written()}", ["x"], :point)
         if clash(number, target) {
-          expect asked.ask(number.written()) fails question.Unreadable { .. }
+          expect asked.ask(number.written()) fails cell.Unreadable { .. }
         } else {
           expect asked.ask(number.written()) == if holds { Answer.stands } else { Answer.sits }
         }
