@@ -4,12 +4,10 @@ import unicode
 import ./cell
 import ./question { Answer, BadQuestion, Question, UnknownColumn }
 import ./roster { Roster }
+import ./separators
 import ./units
 
 pub const max_crowds = 12
-
-const separators: List<csv.Separator> = [',', ';', '\t', '|']
-const line_breaks = ascii_set("\r\n")
 
 // What the user asked for. `by`, `name` and `each` are columns, and `stand` and `filter` are
 // questions. `filter` is from --where.
@@ -97,7 +95,7 @@ pub fn read(text: Str, request: Request) -> Crowd {
   claim if succeeds and request.filter is none { result.home == Home {} }
   claim before read_rows(_, columns, _) { (columns.filter is none) == (request.filter is none) }
 
-  separator = only_separator(header_of(text), request.by) else csv.guess_separator(text)
+  separator = separators.pick(text, request.by)
   strict = csv.repair(text, separator, csv.Leniency { allow_lone_cr: true })
   if strict.is_blank() { fail Problem.no_rows }
   var reader = csv.named_reader(strict, separator)
@@ -123,31 +121,6 @@ pub fn read(text: Str, request: Request) -> Crowd {
 
   crowd.rows.sort_by(row => row.key)
   crowd
-}
-
-// Returns the first line that isn't blank, with any line breaks that are inside its quotes.
-fn header_of(text: Str) -> Str {
-  lines = text.trim_prefix("\u{feff}")
-  start = lines.skip(0, line_breaks)
-  var is_quoted = false
-  for at in start..lines.size {
-    if lines[at] == '"' { is_quoted = not is_quoted }
-    if line_breaks.has(lines[at]) and not is_quoted { return lines[start..at] }
-  }
-
-  lines[start..]
-}
-
-// Returns the separator that gives the header this column, if just one does.
-fn only_separator(header: Str, column: Str) -> csv.Separator? {
-  [only] = separators.filter(separator => has_column(header, separator, column)) else return none
-  only
-}
-
-fn has_column(header: Str, separator: csv.Separator, column: Str) -> Bool {
-  // With the wrong separator, a header that has quotes isn't CSV at all.
-  rows = csv.rows(header, separator) catch _ { return false }
-  rows.any(names => question.find_column(names, column) is not none)
 }
 
 // Returns the rows in the file's order.

@@ -1,6 +1,4 @@
-import ./helpers { by_plan }
-
-const by_spend = Request { by: "spend", stand: "back" }
+import ./helpers { by_plan, by_spend }
 
 fn names(text: Str, request: Request = by_spend) -> List<Text> {
   read(text, request).rows.map(row => row.name)
@@ -34,52 +32,6 @@ test "a spreadsheet's export is read" {
   text = "\u{feff}Name;Spend;Back\r\n\"Lee; Ann\";10,5;yes\r\nBo;9,25;no\r\n\r\n"
   expect names(text, Request { ..by_spend, mark: :comma }) == ["Bo", "Lee; Ann"]
   expect names("name\tspend\tback\rAnn\t1\tyes\r") == ["Ann"]
-}
-
-// The pieces of a heading or a cell that could mislead a guess at the separator.
-table Scrap | text: Str {
-  comma     | ", a"
-  semicolon | "; b"
-  tab       | "\tc"
-  bar       | "|d"
-  line      | "\ne"
-  quote     | "\"f"
-}
-
-// A spreadsheet only quotes a cell where it has to.
-fn note_of(scraps: [Scrap], separator: Str) -> Text {
-  note = "note" + scraps.map(scrap => scrap.text).join("")
-  if not (note.contains(separator) or note.has('\n') or note.has('"')) { return note }
-  "\"{note.replace("\"", "\"\"")}\""
-}
-
-test "if one separator gives the header the column of --by, no other text can hide it" (
-  heading: List<Scrap>,
-  first: List<Scrap>,
-  rest: List<List<Scrap>>,
-) {
-  (separator, ending) = (each(",", ";", "\t", "|"), each("\n", "\r\n", "\r"))
-  notes = [first] + rest
-  var lines: List<Text> = [[" Spend", "back", note_of(heading, separator)].join(separator)]
-  for at, note in notes {
-    lines.push(["{at}", "yes", note_of(note, separator)].join(separator))
-  }
-
-  for before in ["", "\u{feff}", ending] {
-    expect read(before + lines.join(ending), by_spend).rows.map(row => row.written)
-      == List.filled_by(notes.size, at => "{at}")
-  }
-}
-
-test "if several separators give the header that column, or none does, the rows decide" {
-  header = "spend,back,note;back;spend\n"
-  expect read(header + "1,yes,a\n2,no,b\n", by_spend).rows.size == 2
-  expect read(header + "a;yes;1\nb;no;2\n", by_spend).rows.size == 2
-  expect read("cost;back\n1;yes\n", by_spend) fails UnknownColumn { names: ["cost", "back"], .. }
-}
-
-test "a row that fits another separator is refused, and doesn't change which is used" {
-  expect read("spend;back;a,b\n1,yes\n2,no\n", by_spend) fails csv.ParseError { line: 2, .. }
 }
 
 test "the semicolons that the header shows put the decimal mark in doubt too" {

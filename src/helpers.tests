@@ -49,7 +49,8 @@ pub fn file_of_members(members: [Member]) -> Text {
   file
 }
 
-pub const by_plan = crowd.Request { by: "spend", stand: "back", each: "plan" }
+pub const by_spend = crowd.Request { by: "spend", stand: "back" }
+pub const by_plan = crowd.Request { ..by_spend, each: "plan" }
 
 pub fn outcomes_of(
   file: Str,
