@@ -2,7 +2,8 @@
 import csv
 import unicode
 import ./cell
-import ./question { Answer, BadQuestion, Question, UnknownColumn }
+import ./header { Columns }
+import ./question { Answer, Question }
 import ./roster { Roster }
 import ./separators
 import ./units
@@ -50,19 +51,6 @@ pub type Problem =
   | bad_cell(line: Int, column: Text, found: Text, expected: Text)
   | two_numbers(line: Int, column: Text, found: Text)
 
-// The option, which is --stand or --where, was given a test that can't be asked.
-pub data BadTest { option: Text, reason: BadQuestion }
-
-// If `mark` is still unstated here, a number is only read if the mark makes no difference to it.
-data Columns {
-  by: Size,
-  question: Question,
-  filter: Question?,
-  name: Size?,
-  each: Size?,
-  mark: cell.DecimalMark,
-}
-
 // No row has a lower value than one before it.
 pub spec fn is_rising(rows: [Row]) -> Bool {
   every later in 0..rows.size {
@@ -99,7 +87,7 @@ pub fn read(text: Str, request: Request) -> Crowd {
   strict = csv.repair(text, separator, csv.Leniency { allow_lone_cr: true })
   if strict.is_blank() { fail Problem.no_rows }
   var reader = csv.named_reader(strict, separator)
-  columns = find_columns(reader.names, request, separator)
+  columns = header.find_columns(reader.names, request, separator)
   var crowd = read_rows(edit reader, columns, request)
   if crowd.rows.is_empty() and crowd.unplaced == 0 {
     fail if crowd.home.failing + crowd.home.unanswered > 0 {
@@ -228,44 +216,6 @@ fn check_mark(reader: csv.Reader, columns: Columns, column: Size) {
 
 fn bad_cell(reader: csv.Reader, column: Size, expected: Str) -> Problem {
   :bad_cell(reader.line, reader.names[column], reader.row[column], expected)
-}
-
-fn find_columns(names: [Text], request: Request, separator: csv.Separator) -> Columns {
-  // Spreadsheets that write semicolons mostly write a decimal comma, though not all do. In any
-  // other file, it's safe to take the mark for a point.
-  mark: cell.DecimalMark = if request.mark is :unstated and separator != ';' {
-    :point
-  } else {
-    request.mark
-  }
-
-  by = find_column(names, request.by)
-  asked = parse_test("--stand", request.stand, names, mark)
-  filter = request.filter.map(text => parse_test("--where", text, names, mark))
-  each: Size? = if request.each is some(wanted) { find_column(names, wanted) } else { none }
-  if request.name is some(wanted) {
-    name = find_column(names, wanted)
-    return Columns { by, question: asked, filter, name, each, mark }
-  }
-
-  // The column of crowds is left unnamed here, so that it can't be picked.
-  others: List<Text> = List.filled_by(names.size, at => if each == at { "" } else { names[at] })
-
-  // The first column of a table usually says who a row is, unless it's one of the measurements.
-  first: Size? = if by == 0 or asked.column == 0 or each == 0 { none } else { 0 }
-  name = question.find_column(others, "name") else others.find_where(is_a_name) else first
-  Columns { by, question: asked, filter, name, each, mark }
-}
-
-fn parse_test(option: Str, text: Str, names: [Text], mark: cell.DecimalMark) -> Question {
-  question.parse(text, names, mark) catch BadQuestion(reason) { fail BadTest { option, reason } }
-}
-
-// Accepts "Full name" and "user_name", but not "tournament".
-fn is_a_name(column: Text) -> Bool { cell.folded(column).ends_with("name") }
-
-fn find_column(names: [Text], wanted: Str) -> Size {
-  question.find_column(names, wanted) else fail UnknownColumn { wanted, names }
 }
 
 fn name_of(reader: csv.Reader, column: Size?) -> Text {

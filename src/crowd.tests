@@ -1,8 +1,4 @@
-import ./helpers { by_plan, by_spend }
-
-fn names(text: Str, request: Request = by_spend) -> List<Text> {
-  read(text, request).rows.map(row => row.name)
-}
+import ./helpers { by_plan, by_spend, names_in }
 
 table Reply | text: Str | answer: Answer {
   yes       | "yes"     | :stands
@@ -30,29 +26,12 @@ test "every row is read once, and seated in order" (lines: List<(i8?, Reply)>) {
 
 test "a spreadsheet's export is read" {
   text = "\u{feff}Name;Spend;Back\r\n\"Lee; Ann\";10,5;yes\r\nBo;9,25;no\r\n\r\n"
-  expect names(text, Request { ..by_spend, mark: :comma }) == ["Bo", "Lee; Ann"]
-  expect names("name\tspend\tback\rAnn\t1\tyes\r") == ["Ann"]
+  expect names_in(text, Request { ..by_spend, mark: :comma }) == ["Bo", "Lee; Ann"]
+  expect names_in("name\tspend\tback\rAnn\t1\tyes\r") == ["Ann"]
 }
 
 test "the semicolons that the header shows put the decimal mark in doubt too" {
   expect read("spend;back;a,b,c,d\n1.200;yes;a,b\n", by_spend) fails Problem.two_numbers(2, _, _)
-}
-
-test "a row is named by the best column there is" {
-  expect names("id,Full name,spend,back\n7,Ann,1,yes\n") == ["Ann"]
-  expect names("id,name,spend,back\n7,Ann,1,yes\n", Request { ..by_spend, name: "id" }) == ["7"]
-  expect names("customer,tournament,spend,back\nAnn,cup,1,yes\n") == ["Ann"]
-  expect names("spend,back\n2,yes\n1,no\n") == ["line 3", "line 2"]
-  expect names("name,spend,back\n,1,yes\n") == ["line 2"]
-}
-
-test "the column of crowds is never guessed to hold names, though it can be asked for" {
-  column = each("name", "Plan name", "plan")
-  request = Request { ..by_spend, each: column }
-  expect names("{column},spend,back\npro,1,yes\n", request) == ["line 2"]
-  expect names("{column},surname,spend,back\npro,Lee,1,yes\n", request) == ["Lee"]
-  expect names("id,{column},spend,back\n7,pro,1,yes\n", request) == ["7"]
-  expect names("{column},spend,back\npro,1,yes\n", Request { ..request, name: column }) == ["pro"]
 }
 
 // Spellings are one letter just when they have the same `letter`.
@@ -102,7 +81,7 @@ test "more than 12 crowds are refused, and all of them are counted" {
 test "a file of several crowds is checked as a whole" {
   expect read("plan,spend,back\na,$1,yes\nb,£2,no\n", by_plan) fails Problem.bad_cell(3, _, _, _)
   expect read("plan,spend,back\na,1,\nb,,no\n", by_plan) fails Problem.no_answers
-  expect read("spend,back\n1,yes\n", by_plan) fails UnknownColumn { wanted: "plan", .. }
+  expect read("spend,back\n1,yes\n", by_plan) fails question.UnknownColumn { wanted: "plan", .. }
 }
 
 test "a cell that can't be read is refused, with its line" {
@@ -130,7 +109,7 @@ test "a cell that can't be read is refused, with its line" {
 test "a file with nothing to measure is refused" {
   expect read(each("", "spend,back\n"), by_spend) fails Problem.no_rows
   expect read("spend,back\n1,\n,yes\n", by_spend) fails Problem.no_answers
-  expect read("cost,back\n1,yes\n", by_spend) fails UnknownColumn { wanted: "spend", .. }
+  expect read("cost,back\n1,yes\n", by_spend) fails question.UnknownColumn { wanted: "spend", .. }
 }
 
 const paying = Request { ..by_spend, filter: "trial = no" }
@@ -181,13 +160,7 @@ test "a cell that --where can't read is refused, even in a row with no value" {
 
 test "--where follows --decimal-comma" {
   request = Request { ..by_spend, filter: "spend > 1,5", mark: :comma }
-  expect names("name;spend;back\nAnn;1,25;yes\nBo;1,75;no\n", request) == ["Bo"]
-}
-
-test "the column of --where makes no difference to the guess at names" {
-  column = each("name", "Full name", "customer")
-  request = Request { ..by_spend, filter: "{column} != Bo" }
-  expect names("{column},spend,back\nAnn,1,yes\nBo,2,no\n", request) == ["Ann"]
+  expect names_in("name;spend;back\nAnn;1,25;yes\nBo;1,75;no\n", request) == ["Bo"]
 }
 
 test "a row that stays home has no say in whether any row has what --stand names" {
@@ -198,11 +171,11 @@ test "a row that stays home has no say in whether any row has what --stand names
 }
 
 test "a file is refused if every row stays home, which isn't the same as having none" {
-  header = "spend,back,trial\n"
-  expect read(header + each("1,yes,yes\n", "1,yes,\n", ",,yes\n"), paying) fails Problem.all_home
-  expect read(header, paying) fails Problem.no_rows
+  heading = "spend,back,trial\n"
+  expect read(heading + each("1,yes,yes\n", "1,yes,\n", ",,yes\n"), paying) fails Problem.all_home
+  expect read(heading, paying) fails Problem.no_rows
   expect read(
-    header + "1,yes,yes\n" + each("2,,no\n", ",yes,no\n"),
+    heading + "1,yes,yes\n" + each("2,,no\n", ",yes,no\n"),
     paying,
   ) fails Problem.no_answers
 }

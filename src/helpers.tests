@@ -52,6 +52,11 @@ pub fn file_of_members(members: [Member]) -> Text {
 pub const by_spend = crowd.Request { by: "spend", stand: "back" }
 pub const by_plan = crowd.Request { ..by_spend, each: "plan" }
 
+// Returns the rows' names, in seating order.
+pub fn names_in(file: Str, request: crowd.Request = by_spend) -> List<Text> {
+  crowd.read(file, request).rows.map(each => each.name)
+}
+
 pub fn outcomes_of(
   file: Str,
   request: crowd.Request,

@@ -7,6 +7,7 @@ import ./bands
 import ./cell
 import ./crowd
 import ./grid
+import ./header
 import ./outcome
 import ./picture
 import ./question
@@ -212,7 +213,7 @@ fn read_crowd(bytes: [u8], request: crowd.Request) -> crowd.Crowd {
     fail Refusal {
       message: match e {
         crowd.Problem(problem) => explain(problem)
-        crowd.BadTest(bad) => explain_test(bad.option, bad.reason)
+        header.BadTest(bad) => explain_test(bad.option, bad.reason)
         question.UnknownColumn(unknown) =>
           "no column is called \"{unknown.wanted}\". There's {unknown.names.join(", ")}"
         csv.ParseError(broken) => "{broken}"
