@@ -1,3 +1,4 @@
+import ./attendance
 import ./helpers { Small }
 import ./question { Answer }
 import ./story
@@ -38,7 +39,7 @@ test "there can be 23" {
 const by_v = crowd.Request { by: "v", stand: "ok" }
 
 fn check_against(aisle: Str, lines: Str) {
-  check(read([aisle], :point), crowd.read("v,ok\n{lines}", by_v).samples)
+  check(read([aisle], :point), attendance.read("v,ok\n{lines}", by_v).samples)
 }
 
 test "an aisle is compared with every seating value, even a coat's" {
@@ -69,7 +70,7 @@ test "the sections are the bands that have rows, from either end" (
   cuts = Set.of(given).keys()
   file = people.map(((value, answer)) => "{value},{["yes", "no", ""][Int(answer)]}\n").join("")
   aisles = read(cuts.map(cut => "{cut}"), :point)
-  rolled = wave.roll_in_bands(crowd.read("v,ok\n{file}", by_v).rows, start, aisles)
+  rolled = wave.roll_in_bands(attendance.read("v,ok\n{file}", by_v).rows, start, aisles)
 
   var expected = Map<Text, List<Int>>()
   in_order = people.sorted_by(person => Int(person.0) * if start is :low { 1 } else { -1 })

@@ -1,9 +1,10 @@
 // The words above the stadium, and the key below it.
 import markup
 import unicode
+import ./attendance { Home }
 import ./bowl { Area, Point, middle }
 import ./clay
-import ./crowd { Home }
+import ./crowd
 import ./question { Answer }
 import ./ribbon
 import ./spectators { Seat }

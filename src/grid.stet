@@ -1,9 +1,10 @@
 // The picture for --each: a stadium for each crowd, under one title and above one key.
 import markup
+import ./attendance { Home }
 import ./bowl { Area, Point }
 import ./caption
 import ./clay
-import ./crowd { Home }
+import ./crowd
 import ./outcome { Outcome }
 import ./paragraph { Paragraph }
 import ./picture

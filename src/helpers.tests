@@ -1,4 +1,5 @@
 import random
+import ./attendance
 import ./crowd { Row }
 import ./outcome { Outcome, Rules }
 import ./question { Answer }
@@ -54,7 +55,7 @@ pub const by_plan = crowd.Request { ..by_spend, each: "plan" }
 
 // Returns the rows' names, in seating order.
 pub fn names_in(file: Str, request: crowd.Request = by_spend) -> List<Text> {
-  crowd.read(file, request).rows.map(each => each.name)
+  attendance.read(file, request).rows.map(each => each.name)
 }
 
 pub fn outcomes_of(
@@ -62,7 +63,7 @@ pub fn outcomes_of(
   request: crowd.Request,
   rules: Rules = Rules { start: :low, count: none, aisles: [] },
 ) -> List<Outcome> {
-  outcome.of_parts(split.into_parts(crowd.read(file, request)), rules)
+  outcome.of_parts(split.into_parts(attendance.read(file, request)), rules)
 }
 
 // Each section has a value of its own. One has a heap of coats, which squeezes the others together.

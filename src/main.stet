@@ -3,6 +3,7 @@ import cli
 import csv
 import io
 import system
+import ./attendance
 import ./bands
 import ./cell
 import ./crowd
@@ -97,13 +98,13 @@ fn check_one_filter() {
   }
 }
 
-fn explain(problem: crowd.Problem) -> Text {
+fn explain(problem: attendance.Problem) -> Text {
   match problem {
     :no_rows => "the file has no rows"
     :all_home => "every row stayed home, since none passes --where"
     :no_answers => "no row has both a value to be seated by and an answer"
     :too_many_crowds(count, column) =>
-      "{column} makes {count.with_commas()} crowds, and --each can show {crowd.max_crowds}"
+      "{column} makes {count.with_commas()} crowds, and --each can show {attendance.max_crowds}"
     :bad_cell(line, column, found, expected) =>
       "line {line}: expected {expected} for {column}, but found \"{found}\""
     :two_numbers(line, column, found) =>
@@ -205,14 +206,14 @@ fn is_piped(file: cli.FileOrDash?) -> Bool {
 
 fn is_picture(bytes: [u8]) -> Bool { bytes.starts_with("<svg") or bytes.starts_with("<?xml") }
 
-fn read_crowd(bytes: [u8], request: crowd.Request) -> crowd.Crowd {
-  claim if succeeds { last crowd.read returned seated and result == seated }
+fn read_attendance(bytes: [u8], request: crowd.Request) -> attendance.Attendance {
+  claim if succeeds { last attendance.read returned whole and result == whole }
 
   text = bytes.utf8() else fail Refusal { message: "the file isn't UTF-8: save it as CSV UTF-8" }
-  crowd.read(text, request) catch e {
+  attendance.read(text, request) catch e {
     fail Refusal {
       message: match e {
-        crowd.Problem(problem) => explain(problem)
+        attendance.Problem(problem) => explain(problem)
         header.BadTest(bad) => explain_test(bad.option, bad.reason)
         question.UnknownColumn(unknown) =>
           "no column is called \"{unknown.wanted}\". There's {unknown.names.join(", ")}"
@@ -229,7 +230,7 @@ fn run(options: Options) {
   }
 
   // The waves meet every row that was read, by the rules that the user asked for.
-  claim before split.into_parts(whole) { last read_crowd returned read and whole == read }
+  claim before split.into_parts(whole) { last read_attendance returned read and whole == read }
   claim before outcome.of_parts(parts, rules) {
     last split.into_parts returned parted
       and parts == parted
@@ -254,10 +255,15 @@ fn run(options: Options) {
   }
 
   // The picture and the summary are both told of the same rows at home, as they were counted.
-  claim before read_crowd(_, request) { request.filter == options.filter }
-  claim before grid.draw(_, _, _, home) { last read_crowd returned read and home == read.home }
-  claim before picture.draw(_, _, _, home) { last read_crowd returned read and home == read.home }
-  claim before summary_of(_, _, _, home) { last read_crowd returned read and home == read.home }
+  claim before read_attendance(_, request) { request.filter == options.filter }
+  claim before grid.draw(_, _, _, home) { last read_attendance returned read and home == read.home }
+  claim before picture.draw(_, _, _, home) {
+    last read_attendance returned read and home == read.home
+  }
+
+  claim before summary_of(_, _, _, home) {
+    last read_attendance returned read and home == read.home
+  }
 
   check_one_filter()
   request = request_of(options)
@@ -266,7 +272,7 @@ fn run(options: Options) {
   whole = {
     bytes = read_input(options.file)
     check_output(out, options.file, bytes)
-    read_crowd(bytes, request)
+    read_attendance(bytes, request)
   }
 
   bands.check(aisles, whole.samples) catch e { fail refuse_aisle(e) }
@@ -288,7 +294,7 @@ fn run(options: Options) {
   }
 }
 
-fn picture_of(outcomes: [outcome.Outcome], request: crowd.Request, home: crowd.Home) -> Text {
+fn picture_of(outcomes: [outcome.Outcome], request: crowd.Request, home: attendance.Home) -> Text {
   if request.each is some(column) { return grid.draw(outcomes, request, column, home) }
   picture.draw(outcomes[0].rolled, outcomes[0].unplaced, request, home)
 }
@@ -296,8 +302,8 @@ fn picture_of(outcomes: [outcome.Outcome], request: crowd.Request, home: crowd.H
 fn summary_of(
   outcomes: [outcome.Outcome],
   request: crowd.Request,
-  absent: crowd.Absent?,
-  home: crowd.Home,
+  absent: attendance.Absent?,
+  home: attendance.Home,
 ) -> List<Text> {
   if request.each is not none { return story.summary_of_crowds(outcomes, absent, home) }
   story.summary(outcomes[0].rolled, outcomes[0].unplaced, absent, home)

@@ -1,9 +1,10 @@
 // Puts the whole picture together.
 import markup
+import ./attendance { Home }
 import ./beads
 import ./bowl
 import ./caption
-import ./crowd { Home }
+import ./crowd
 import ./figures
 import ./labels
 import ./ribbon

@@ -1,4 +1,4 @@
-import ./crowd
+import ./attendance
 import ./helpers { by_spend }
 
 // The pieces of a heading or a cell that could mislead a guess at the separator.
@@ -31,21 +31,24 @@ test "if one separator gives the header the column of --by, no other text can hi
   }
 
   for before in ["", "\u{feff}", ending] {
-    expect crowd.read(before + lines.join(ending), by_spend).rows.map(row => row.written)
+    expect attendance.read(before + lines.join(ending), by_spend).rows.map(row => row.written)
       == List.filled_by(notes.size, at => "{at}")
   }
 }
 
 test "if several separators give the header that column, or none does, the rows decide" {
   header = "spend,back,note;back;spend\n"
-  expect crowd.read(header + "1,yes,a\n2,no,b\n", by_spend).rows.size == 2
-  expect crowd.read(header + "a;yes;1\nb;no;2\n", by_spend).rows.size == 2
-  expect crowd.read("cost;back\n1;yes\n", by_spend) fails question.UnknownColumn {
+  expect attendance.read(header + "1,yes,a\n2,no,b\n", by_spend).rows.size == 2
+  expect attendance.read(header + "a;yes;1\nb;no;2\n", by_spend).rows.size == 2
+  expect attendance.read("cost;back\n1;yes\n", by_spend) fails question.UnknownColumn {
     names: ["cost", "back"],
     ..,
   }
 }
 
 test "a row that fits another separator is refused, and doesn't change which is used" {
-  expect crowd.read("spend;back;a,b\n1,yes\n2,no\n", by_spend) fails csv.ParseError { line: 2, .. }
+  expect attendance.read("spend;back;a,b\n1,yes\n2,no\n", by_spend) fails csv.ParseError {
+    line: 2,
+    ..,
+  }
 }

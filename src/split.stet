@@ -1,4 +1,5 @@
 // Parts a file's rows into the crowds that --each asks for.
+import ./attendance
 import ./crowd { Row }
 import ./roster
 
@@ -6,10 +7,10 @@ import ./roster
 pub data Part { number: Size, name: Text, rows: List<Row>, unplaced: Size }
 
 // Returns the crowds in the order that they're shown. Without --each, there's one, with no name.
-pub fn into_parts(take whole: crowd.Crowd) -> List<Part> {
+pub fn into_parts(take whole: attendance.Attendance) -> List<Part> {
   proved require crowd.is_rising(whole.rows)
   proved require whole.entries.is_empty()
-    or crowd.is_enrolled(whole.rows, whole.unplaced, whole.entries)
+    or attendance.is_enrolled(whole.rows, whole.unplaced, whole.entries)
   claim every part in result { crowd.is_rising(part.rows) }
 
   // Every row is counted once.
@@ -26,7 +27,7 @@ pub fn into_parts(take whole: crowd.Crowd) -> List<Part> {
       and every number in 0..result.size { result.any(part => part.number == number) }
   }
 
-  crowd.Crowd { rows, unplaced, entries, .. } = take whole
+  attendance.Attendance { rows, unplaced, entries, .. } = take whole
   if entries.is_empty() { return [Part { number: 0, name: "", rows, unplaced }] }
   var parts = List<Part>()
   for number, entry in entries {

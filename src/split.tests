@@ -1,7 +1,8 @@
+import ./attendance
 import ./helpers { by_plan }
 
 fn parts_of(file: Str, request: crowd.Request = by_plan) -> List<(Text, List<Text>, Size)> {
-  into_parts(crowd.read(file, request))
+  into_parts(attendance.read(file, request))
     .map(part => (part.name, part.rows.map(row => row.name), part.unplaced))
 }
 

@@ -1,7 +1,7 @@
 // Puts what the wave did into words.
 import unicode
+import ./attendance { Home }
 import ./bands
-import ./crowd { Home }
 import ./figures
 import ./outcome { Outcome }
 import ./sections { Section, Tally }
@@ -102,7 +102,7 @@ fn is_backward(rolled: Wave) -> Bool {
 pub fn summary(
   rolled: Wave,
   unplaced: Size,
-  absent: crowd.Absent? = none,
+  absent: attendance.Absent? = none,
   home: Home = Home {},
 ) -> List<Text> {
   var notes = stayed_home(home)
@@ -115,7 +115,7 @@ pub fn summary(
 // The summary for --each. Its notes are about the whole file.
 pub fn summary_of_crowds(
   outcomes: [Outcome],
-  absent: crowd.Absent?,
+  absent: attendance.Absent?,
   home: Home = Home {},
 ) -> List<Text> {
   var lines = List<Text>()
@@ -130,7 +130,7 @@ pub fn summary_of_crowds(
   lines
 }
 
-fn absence(named: crowd.Absent) -> Text { "No row has \"{named.typed}\" for {named.column}." }
+fn absence(named: attendance.Absent) -> Text { "No row has \"{named.typed}\" for {named.column}." }
 
 fn crowd_lines(rolled: Wave, unplaced: Size, count_notes: [Text]) -> List<Text> {
   if rolled.sections.is_empty() { return ["{headline(rolled)}.", census(rolled, unplaced)] }

@@ -1,5 +1,6 @@
 // Tries numbers in every unit against each other, in the test and among the seating values.
-import ./crowd { Problem, Request }
+import ./attendance { Problem }
+import ./crowd { Request }
 import ./question { Answer }
 import ./cell
 
@@ -63,7 +64,7 @@ test "under every comparison, a cell is refused if it clashes with the test, and
 const by_x = Request { by: "x", stand: "ok" }
 
 fn problem_with(file: Str) -> Problem? {
-  _ = crowd.read(file, by_x) catch Problem(problem) { return problem }
+  _ = attendance.read(file, by_x) catch Problem(problem) { return problem }
   none
 }
 
@@ -77,7 +78,7 @@ fn expect_seated_or_refused(numbers: [Number]) {
     return
   }
 
-  expect crowd.read(file, by_x).rows.map(row => row.written)
+  expect attendance.read(file, by_x).rows.map(row => row.written)
     == numbers.sorted_by(number => number.amount).map(number => number.written())
 }
 
@@ -99,6 +100,6 @@ test "a unit is found wherever its sign is written, and a second sign isn't over
 
 test "cells are compared with the test's number and not with each other, and only in the bowl" {
   request = Request { by: "x", stand: "price > 6" }
-  expect crowd.read("x,price\n1,$7\n2,¥5\n,9%\n", request).rows.map(row => row.answer)
+  expect attendance.read("x,price\n1,$7\n2,¥5\n,9%\n", request).rows.map(row => row.answer)
     == [:stands, :sits]
 }

@@ -1,4 +1,5 @@
 import random
+import ./attendance
 import ./helpers { Small, rows_of, sorted_rows }
 import ./question { Answer }
 
@@ -53,7 +54,7 @@ test "nor can any shuffle of a real file, however its values are spelled" (
 
 fn roll_file(lines: [Text], start: Start, count: sections.Count) -> Wave {
   request = crowd.Request { by: "spend", stand: "back" }
-  roll(crowd.read("spend,back\n{lines.join("\n")}", request).rows, start, count)
+  roll(attendance.read("spend,back\n{lines.join("\n")}", request).rows, start, count)
 }
 
 test "exactly half keeps the wave alive" { expect flag("YnnYYn", 3) is none }

@@ -19,9 +19,9 @@ test "every row is read once, and seated in order" (lines: List<(i8?, Reply)>) {
     }
   }
 
-  crowd = read(text, by_spend)
-  expect crowd.rows.map(row => (row.name, row.answer)) == expected
-  expect crowd.unplaced == lines.count(line => line.0 is none)
+  whole = read(text, by_spend)
+  expect whole.rows.map(row => (row.name, row.answer)) == expected
+  expect whole.unplaced == lines.count(line => line.0 is none)
 }
 
 test "a spreadsheet's export is read" {
@@ -60,9 +60,9 @@ test "two spellings are one word, one crowd and one column just when their lette
 
   file = "spend,city\n1,{typed}\n2,{written}\n"
   request = Request { by: "spend", stand: "city = {typed}", each: "city" }
-  crowd = read(file, request)
-  expect (crowd.rows[1].answer is :stands) == is_same
-  expect crowd.entries.map(entry => entry.name).join(" ")
+  whole = read(file, request)
+  expect (whole.rows[1].answer is :stands) == is_same
+  expect whole.entries.map(entry => entry.name).join(" ")
     == if is_same { typed } else { "{typed} {written}" }
   expect (read(file, Request { ..request, filter: request.stand }).home.failing == 0) == is_same
   expect (question.find_column([written], typed) is not none) == is_same
@@ -115,9 +115,9 @@ test "a file with nothing to measure is refused" {
 const paying = Request { ..by_spend, filter: "trial = no" }
 
 test "a row comes if it passes --where, and is named by its line in the whole file" {
-  crowd = read("spend,back,trial\n1,no,yes\n2,no,FALSE\n,no,yes\n,no,no\n3,,No\n", paying)
-  expect crowd.rows.map(row => row.name) == ["line 3", "line 6"] and crowd.unplaced == 1
-  expect crowd.home == Home { test: "trial = no", failing: 2 }
+  whole = read("spend,back,trial\n1,no,yes\n2,no,FALSE\n,no,yes\n,no,no\n3,,No\n", paying)
+  expect whole.rows.map(row => row.name) == ["line 3", "line 6"] and whole.unplaced == 1
+  expect whole.home == Home { test: "trial = no", failing: 2 }
 }
 
 test "a row with no answer to --where neither passes nor fails, unless the test names its mark" {
@@ -128,17 +128,17 @@ test "a row with no answer to --where neither passes nor fails, unless the test 
     ("trial", "Bo", 1, 2),
     ("trial = NA", "Di", 2, 1),
   ] {
-    crowd = read(file, Request { ..by_spend, filter })
-    expect crowd.rows.map(row => row.name) == [came]
-    expect crowd.home == Home { test: filter, failing, unanswered }
+    whole = read(file, Request { ..by_spend, filter })
+    expect whole.rows.map(row => row.name) == [came]
+    expect whole.home == Home { test: filter, failing, unanswered }
   }
 }
 
 test "nothing else is read of a row that stays home" {
   (cells, trial) =
     (each("£5,yes", "5%,yes", "2026-01-01,yes", "lots,yes", "5,maybe"), each("yes", ""))
-  crowd = read("spend,back,trial\n{cells},{trial}\n$1,yes,no\n{cells},{trial}\n", paying)
-  expect crowd.rows.size == 1 and crowd.samples.map(sample => sample.written) == ["$1"]
+  whole = read("spend,back,trial\n{cells},{trial}\n$1,yes,no\n{cells},{trial}\n", paying)
+  expect whole.rows.size == 1 and whole.samples.map(sample => sample.written) == ["$1"]
 }
 
 test "a cell that --where can't read is refused, even in a row with no value" {
