@@ -1,10 +1,10 @@
 // The words above the stadium, and the key below it.
 import markup
 import unicode
-import ./attendance { Home }
 import ./bowl { Area, Point, middle }
 import ./clay
 import ./crowd
+import ./outcome { Outcome }
 import ./question { Answer }
 import ./ribbon
 import ./spectators { Seat }
@@ -47,26 +47,27 @@ fn centered(words: Str, y: F64, size: F64) -> Html {
 // The picture ends at `bottom`, which depends on how much there is to say.
 pub data Footer { drawing: Html, bottom: Int }
 
-pub fn footer(rolled: Wave, unplaced: Size, home: Home, group: Size) -> Footer {
-  var parts: List<Html> = [centered(story.evidence(rolled), footer_top + 58.0, 38.0)]
+// `counts` are the lines that account for every row.
+pub fn footer(only: Outcome, counts: [Text], group: Size) -> Footer {
+  var parts: List<Html> = [centered(story.evidence(only.rolled), footer_top + 58.0, 38.0)]
   var y = footer_top + 200.0
-  parts.push(key_and_count(story.census(rolled, unplaced), home, group, edit y))
-  if unplaced > 0 { parts.push(lost_property(unplaced, group, edit y)) }
+  parts.push(key_and_count(counts, group, edit y))
+  if only.unplaced > 0 { parts.push(lost_property(only.unplaced, group, edit y)) }
   on_slab(parts, footer_top, y)
 }
 
 // The footer that several crowds share.
-pub fn shared_footer(top: F64, census: Str, home: Home, group: Size) -> Footer {
+pub fn shared_footer(top: F64, counts: [Text], group: Size) -> Footer {
   var y = top + 135.0
-  drawing = key_and_count(census, home, group, edit y)
+  drawing = key_and_count(counts, group, edit y)
   on_slab([drawing], top, y)
 }
 
 // The key stands on the line `y`, which this moves to the last line of words.
-fn key_and_count(census: Str, home: Home, group: Size, edit y: F64) -> Html {
+fn key_and_count(counts: [Text], group: Size, edit y: F64) -> Html {
   var parts: List<Html> = [key(y)]
   y += 120.0
-  for line in story.counts(census, home) {
+  for line in counts {
     parts.push(centered(line, y, 28.0))
     y += 44.0
   }

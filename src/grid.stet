@@ -1,13 +1,13 @@
 // The picture for --each: a stadium for each crowd, under one title and above one key.
 import markup
-import ./attendance { Home }
 import ./bowl { Area, Point }
 import ./caption
 import ./clay
 import ./crowd
 import ./outcome { Outcome }
+import ./page
 import ./paragraph { Paragraph }
-import ./picture
+import ./scene
 import ./spectators
 import ./story
 
@@ -26,24 +26,23 @@ pub fn draw(
   outcomes: [Outcome],
   request: crowd.Request,
   column: Str,
-  home: Home = Home {},
+  counts: [Text],
+  group: Size,
 ) -> Text {
-  group = outcome.group_size(outcomes)
   columns = if outcomes.size <= 4 { min(outcomes.size, 2) } else { 3 }
   scale = 1.0 / F64(columns)
   cell = Cell { width: F64(bowl.width) * scale, scale, zoom: (3.0 * scale).sqrt() }
   var parts = List<Html>(), y = grid_top
   for line in outcomes.chunks(columns) { parts.push(side_by_side(line, cell, group, edit y)) }
 
-  (title, census) = (story.title_of_crowds(column), story.census_of_crowds(outcomes))
-  footer = caption.shared_footer(y, census, home, group)
+  title = story.title_of_crowds(column)
+  footer = caption.shared_footer(y, counts, group)
   header = caption.title(title, "#5b468e", request, outcomes[0].rolled.start)
   headlines = outcomes.map(each => "{each.name}: {story.headline(each.rolled)}.").join(" ")
-  counts = story.counts(census, home).join(" ")
 
   // The clay's filters reach down as far as the page is high, but in a stadium's own units.
   height = max(footer.bottom, caption.stadium_room)
-  picture.page(title, "{headlines} {counts}", height, "{header}\n{parts}{footer.drawing}")
+  page.draw(title, "{headlines} {counts.join(" ")}", height, "{header}\n{parts}{footer.drawing}")
 }
 
 // Draws one line of the grid, with its stadiums level, and moves `y` past it.
@@ -56,16 +55,18 @@ fn side_by_side(outcomes: [Outcome], cell: Cell, group: Size, edit y: F64) -> Ht
     left = F64(at) * cell.width
     middle = left + cell.width / 2.0
     words = headings[at].draw(Point { x: middle, y: stadium_top - headings[at].height() })
-    scene = if each.rolled.sections.is_empty() {
+    drawing = if each.rolled.sections.is_empty() {
       only_coats(each, group)
     } else {
-      picture.scene(each.rolled, group)
+      scene.draw(each.rolled, group)
     }
 
     var bottom = plaque_top
-    notes = plaque(each, cell, group, middle, edit bottom)
+    notes = plaque(each, story.census(outcomes[at..=at]), cell, group, middle, edit bottom)
     y = max(y, bottom + 60.0)
-    parts.push("<g>{words}\n{scaled(scene, Point { x: left, y: stadium_top }, cell)}{notes}</g>\n")
+    parts.push(
+      "<g>{words}\n{scaled(drawing, Point { x: left, y: stadium_top }, cell)}{notes}</g>\n"
+    )
   }
 
   Html.join(parts)
@@ -107,12 +108,12 @@ fn only_coats(each: Outcome, group: Size) -> Html {
 }
 
 // What's said under a stadium, with its lost property. This moves `y` past it.
-fn plaque(each: Outcome, cell: Cell, group: Size, middle: F64, edit y: F64) -> Html {
+fn plaque(each: Outcome, census: Str, cell: Cell, group: Size, middle: F64, edit y: F64) -> Html {
   Outcome { rolled, unplaced, .. } = each
   has_wave = not rolled.sections.is_empty()
   has_lost_property = has_wave and unplaced > 0
   var notes: List<Text> = if has_wave { [story.evidence(rolled)] } else { [] }
-  notes.push(story.census(rolled, unplaced))
+  notes.push(census)
   if has_lost_property { notes.push("Lost property") }
 
   (top, size) = (y, 22.0 * cell.zoom)

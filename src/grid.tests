@@ -1,9 +1,11 @@
 // Reads the finished grid back, and measures each crowd's part of it.
+import ./attendance { Home }
 import ./helpers { Member, by_plan, file_of_members, outcomes_of }
+import ./picture
 import ./ruler { Element, is_at, strokes }
 
 fn page_for(outcomes: [Outcome]) -> List<Element> {
-  ruler.elements_of(draw(outcomes, by_plan, "plan"))
+  ruler.elements_of(picture.draw(outcomes, by_plan, Home {}))
 }
 
 // Each crowd is a group with no attributes, directly on the page.
@@ -64,9 +66,9 @@ test "each row is drawn once, in its own crowd" (others: List<Member>) {
 
 test "a crowd's stadium is the very one that it has alone" {
   outcomes = numbered(3)
-  svg = draw(outcomes, by_plan, "plan")
+  svg = picture.draw(outcomes, by_plan, Home {})
   for each in outcomes {
-    alone = picture.draw(each.rolled, 0, by_plan).cut_text("translate(0 130)'>").1
+    alone = ruler.svg_for(each.rolled).cut_text("translate(0 130)'>").1
     stadium = alone?.cut_text("\n</g>\n<g filter='url(#clay)'><rect x='100'").0
     expect svg.count(stadium else panic("it has a stadium")) == 1
   }
@@ -190,7 +192,7 @@ test "neither a crowd's name nor its column can become markup" (extra: Text) {
   var outcomes = numbered(1)
   plain = outline(page_for(outcomes))
   outcomes[0].name = text
-  svg = draw(outcomes, by_plan, text)
+  svg = picture.draw(outcomes, crowd.Request { ..by_plan, each: text }, Home {})
   expect svg.chars.all(c => c is '\t' | '\n' | '\r' | ' '..='\u{fffd}' or c > '\u{ffff}')
   expect outline(ruler.elements_of(svg)) == plain
 }

@@ -58,6 +58,11 @@ pub fn names_in(file: Str, request: crowd.Request = by_spend) -> List<Text> {
   attendance.read(file, request).rows.map(each => each.name)
 }
 
+// The one crowd of a file that's read without --each.
+pub fn alone(rolled: Wave, unplaced: Size) -> List<Outcome> {
+  [Outcome { name: "", rolled, unplaced }]
+}
+
 pub fn outcomes_of(
   file: Str,
   request: crowd.Request,

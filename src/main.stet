@@ -7,7 +7,6 @@ import ./attendance
 import ./bands
 import ./cell
 import ./crowd
-import ./grid
 import ./header
 import ./outcome
 import ./picture
@@ -241,27 +240,16 @@ fn run(options: Options) {
   }
 
   // The picture, the table and the summary are all of those waves and those coats.
-  claim before grid.draw(shown, _, _, _) { last outcome.of_parts returned found and shown == found }
+  claim before picture.draw(shown, _, _) { last outcome.of_parts returned found and shown == found }
   claim before scoresheet.write(shown) { last outcome.of_parts returned found and shown == found }
-  claim before summary_of(shown, _, _, _) {
+  claim before story.summary(shown, _, _, _) {
     last outcome.of_parts returned found and shown == found
-  }
-
-  claim before picture.draw(drawn, coats, _, _) {
-    last outcome.of_parts returned found
-      and found.size == 1
-      and drawn == found[0].rolled
-      and coats == found[0].unplaced
   }
 
   // The picture and the summary are both told of the same rows at home, as they were counted.
   claim before read_attendance(_, request) { request.filter == options.filter }
-  claim before grid.draw(_, _, _, home) { last read_attendance returned read and home == read.home }
-  claim before picture.draw(_, _, _, home) {
-    last read_attendance returned read and home == read.home
-  }
-
-  claim before summary_of(_, _, _, home) {
+  claim before picture.draw(_, _, home) { last read_attendance returned read and home == read.home }
+  claim before story.summary(_, _, _, home) {
     last read_attendance returned read and home == read.home
   }
 
@@ -280,7 +268,7 @@ fn run(options: Options) {
   rules = outcome.Rules { start: options.from, count: options.sections, aisles }
   outcomes = outcome.of_parts(split.into_parts(whole), rules)
   if out is not none or not options.table {
-    svg = picture_of(outcomes, request, home)
+    svg = picture.draw(outcomes, request, home)
     io.save_or_print(out, add => add(svg))
   }
 
@@ -289,24 +277,9 @@ fn run(options: Options) {
     io.with_stdout(add => add(sheet)) catch reason { fail LostTable { reason } }
   }
 
-  for line in summary_of(outcomes, request, absent, home) {
+  for line in story.summary(outcomes, request, absent, home) {
     io.print_error(system.unquoted_line(line))
   }
-}
-
-fn picture_of(outcomes: [outcome.Outcome], request: crowd.Request, home: attendance.Home) -> Text {
-  if request.each is some(column) { return grid.draw(outcomes, request, column, home) }
-  picture.draw(outcomes[0].rolled, outcomes[0].unplaced, request, home)
-}
-
-fn summary_of(
-  outcomes: [outcome.Outcome],
-  request: crowd.Request,
-  absent: attendance.Absent?,
-  home: attendance.Home,
-) -> List<Text> {
-  if request.each is not none { return story.summary_of_crowds(outcomes, absent, home) }
-  story.summary(outcomes[0].rolled, outcomes[0].unplaced, absent, home)
 }
 
 fn main() -> u8 {

@@ -1,5 +1,5 @@
-import ./crowd
-import ./helpers { Member, by_plan, file_of_members, outcomes_of }
+import ./attendance { Home }
+import ./helpers { Member, by_plan, by_spend, file_of_members, outcomes_of }
 import ./question { Answer }
 import ./scoresheet
 import ./story
@@ -43,15 +43,16 @@ test "each crowd's summary and table are those of a file with just its rows" (
       continue
     }
 
-    alone = outcomes_of(file_of_members(own), crowd.Request { ..by_plan, each: none }, rules)
-    summary.append(story.summary(alone[0].rolled, unplaced).map(line => "{name}: {line}"))
+    alone = outcomes_of(file_of_members(own), by_spend, rules)
+    expect alone[0].unplaced == unplaced
+    summary.append(story.summary(alone, by_spend, none, Home {}).map(line => "{name}: {line}"))
     sheet.append(scoresheet.write(alone).lines()[1..].map(line => "{name}{line}"))
   }
 
   placed = members.filter(member => member.value is not none)
   counts = Answer.all.map(answer => placed.count(each => each.answer == answer))
   summary.push(plain_census(counts[0], counts[1], counts[2], members.size - placed.size))
-  expect story.summary_of_crowds(outcomes, none) == summary
+  expect story.summary(outcomes, by_plan, none, Home {}) == summary
   expect scoresheet.write(outcomes).lines()[1..].map(line => "{line}") == sheet
 }
 
@@ -72,7 +73,7 @@ test "grouping goes by the largest crowd, with its lost property, and is noted o
   outcomes = outcomes_of(file, by_plan)
   expect group_size(outcomes) == group
 
-  lines = story.summary_of_crowds(outcomes, none)
+  lines = story.summary(outcomes, by_plan, none, Home {})
   expect lines.count(line => line.contains("Each figure")) == if group > 1 { 1 } else { 0 }
   expect lines[lines.size - 1].starts_with("Each figure is up to {group} rows") == (group > 1)
 }

@@ -1,66 +1,40 @@
 // Puts the whole picture together.
 import markup
 import ./attendance { Home }
-import ./beads
-import ./bowl
 import ./caption
-import ./crowd
-import ./figures
-import ./labels
-import ./ribbon
-import ./spectators
-import ./stadium
+import ./crowd { Request }
+import ./grid
+import ./outcome { Outcome }
+import ./page
+import ./scene
 import ./story
-import ./wave { Wave }
 
-const materials: Html = embed "art/materials.svg"
-const shapes: Html = embed "art/spectators.svg"
-const font = "'Arial Rounded MT Bold', Nunito, 'Trebuchet MS', 'DejaVu Sans', sans-serif"
+// With --each, the crowds are in a grid, even if there's only one.
+pub fn draw(outcomes: [Outcome], request: Request, home: Home) -> Text {
+  proved require request.each is not none or outcomes.size == 1
 
-pub fn draw(rolled: Wave, unplaced: Size, request: crowd.Request, home: Home = Home {}) -> Text {
-  group = figures.group_size(rolled.rows.size + unplaced)
-  footer = caption.footer(rolled, unplaced, home, group)
+  // Either layout is given every crowd, and the counts are of those crowds and those rows at home.
+  claim before grid.draw(shown, _, _, _, _) { shown == outcomes }
+  claim before full_page(shown, _, _, _) { outcomes == [shown] }
+  claim before story.counts(counted, at_home) { counted == outcomes and at_home == home }
+  claim before grid.draw(_, _, _, said, _) { last story.counts returned lines and said == lines }
+  claim before full_page(_, _, said, _) { last story.counts returned lines and said == lines }
+
+  (counts, group) = (story.counts(outcomes, home), outcome.group_size(outcomes))
+  if request.each is some(column) { return grid.draw(outcomes, request, column, counts, group) }
+  full_page(outcomes[0], request, counts, group)
+}
+
+fn full_page(only: Outcome, request: Request, counts: [Text], group: Size) -> Text {
+  footer = caption.footer(only, counts, group)
   body: Html = """
-    {caption.header(rolled, request)}
+    {caption.header(only.rolled, request)}
     <g transform='translate(0 {caption.header_room})'>
-    {scene(rolled, group)}
+    {scene.draw(only.rolled, group)}
     </g>
     {footer.drawing}
     """
 
-  counts = story.counts(story.census(rolled, unplaced), home).join(" ")
-  description = "{story.evidence(rolled)} {counts}"
-  page(story.headline(rolled), description, footer.bottom, body)
-}
-
-// The stadium, with its crowd and its wave. The beads come last, so that nothing covers one.
-pub fn scene(rolled: Wave, group: Size) -> Html {
-  modeled = rolled.sections.map(section => figures.of_section(rolled, section, group))
-  plan = bowl.plan(modeled.map(section => section.size), rolled.start)
-  """
-    {stadium.draw(plan)}
-    {labels.of_sections(rolled, plan)}
-    {spectators.draw(rolled, modeled, plan, group)}
-    {ribbon.draw(rolled, plan)}
-    {labels.of_loneliest(rolled, modeled, plan)}
-    {beads.draw(rolled, plan)}
-    """
-}
-
-pub fn page(title: Str, description: Str, height: Int, body: Html) -> Text {
-  width = bowl.width
-  svg: Html = """
-    <svg xmlns='http://www.w3.org/2000/svg' viewBox='0 0 {width} {height}' role='img'
-      font-family='{font}' font-weight='bold' text-anchor='middle'
-      stroke-linecap='round' stroke-linejoin='round'>
-    <title>{title}</title>
-    <desc>{description}</desc>
-    <defs>{materials}{shapes}</defs>
-    <rect width='{width}' height='{height}' fill='url(#backdrop)'/>
-    {body}
-    </svg>
-
-    """
-
-  svg.xml()
+  description = "{story.evidence(only.rolled)} {counts.join(" ")}"
+  page.draw(story.headline(only.rolled), description, footer.bottom, body)
 }

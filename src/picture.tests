@@ -1,10 +1,9 @@
 import ./clay
-import ./helpers { Small, row, rows_of, sorted_rows }
+import ./helpers { Small, alone, by_spend, row, rows_of, sorted_rows }
 import ./question { Answer }
-import ./ruler
+import ./ruler { svg_for }
 import ./sections
-
-const request = crowd.Request { by: "spend", stand: "back" }
+import ./wave
 
 type People = List<(Small, Answer)> where it.size > 0
 
@@ -13,7 +12,7 @@ test "each row is one figure, in the right pose" (
   start: wave.Start,
   count: sections.Count,
 ) {
-  svg = draw(wave.roll(sorted_rows(people), start, count), 0, request)
+  svg = svg_for(wave.roll(sorted_rows(people), start, count))
   for (answer, shape, words) in [
     (Answer.stands, "stands", "standing"),
     (Answer.sits, "sits", "seated"),
@@ -28,22 +27,21 @@ test "each row is one figure, in the right pose" (
 test "a name can't become markup" {
   var rows: List<crowd.Row> = [row(1, :sits), row(2, :sits), row(3, :stands)]
   rows[2].name = "</text><script>&\u{1}"
-  svg = draw(wave.roll(rows, :low, 1), 0, request)
+  svg = svg_for(wave.roll(rows, :low, 1))
   expect svg.contains("&lt;script&gt;&amp;")
   expect not svg.contains("<script") and not svg.contains("\u{1}")
 }
 
 test "each section is labeled with its range and its count" {
-  svg = draw(wave.roll(rows_of("YYn???nnY"), each(wave.Start.all), 3), 0, request)
+  svg = svg_for(wave.roll(rows_of("YYn???nnY"), each(wave.Start.all), 3))
   for label in ["0 – 2", "2 of 3", "3 – 5", "no answers", "6 – 8", "1 of 3"] {
     expect svg.contains(">{label}</text>")
   }
 }
 
 test "only someone beyond the flop is labeled by name" {
-  expect draw(wave.roll(rows_of("YYYnYn"), :low, 2), 0, request).contains(">fan 4</text>")
-  expect not draw(wave.roll(rows_of(each("YYYnnn", "YYYYYn")), :low, 2), 0, request)
-    .contains("loneliest")
+  expect svg_for(wave.roll(rows_of("YYYnYn"), :low, 2)).contains(">fan 4</text>")
+  expect not svg_for(wave.roll(rows_of(each("YYYnnn", "YYYYYn")), :low, 2)).contains("loneliest")
 }
 
 // Adds up the rows that the figures with this ending in their tooltips stand for.
@@ -61,7 +59,7 @@ test "a large crowd is grouped, says so, and still adds up" {
     else => :sits
   }))
 
-  svg = draw(wave.roll(rows, :low, 12), 13, request)
+  svg = svg_for(wave.roll(rows, :low, 12), 13)
   expect svg.contains(">Each figure is up to 5 rows")
   expect rows_drawn(svg, ": standing") == 714
   expect rows_drawn(svg, ": seated") == 1428
@@ -70,7 +68,7 @@ test "a large crowd is grouped, says so, and still adds up" {
 }
 
 test "the caption says what was asked, and accounts for every row" {
-  svg = draw(wave.roll(rows_of("YYn?"), :low, 2), 2, request)
+  svg = svg_for(wave.roll(rows_of("YYn?"), :low, 2), 2)
   expect svg.contains(">The wave dies at 2</text>")
   expect svg.contains("Seated by “spend”") and svg.contains("Standing if “back”")
   expect svg.contains(">6 rows: 2 standing, 1 seated, 1 with no answer, 2 with no value")
@@ -81,7 +79,8 @@ test "the caption says what was asked, and accounts for every row" {
 test "the lines for those at home have room of their own in the caption, however long the test" {
   (typed, unplaced) = (each("paid", "note != " + "very long ".repeat(30) + "end"), each(0, 2))
   home = Home { test: typed, failing: 1240, unanswered: 2 }
-  page = ruler.elements_of(draw(wave.roll(rows_of("YYn?"), :low, 2), unplaced, request, home))
+  page =
+    ruler.elements_of(draw(alone(wave.roll(rows_of("YYn?"), :low, 2), unplaced), by_spend, home))
   first = page.find_where(each => each.words.starts_with("{4 + unplaced} rows: "))
   lines = page[(first else panic("it has a count"))..].filter(each => each.is_a("text"))
   expect lines[1..4].map(line => line.words) == [
@@ -102,12 +101,13 @@ test "grouping is stated as soon as it begins, counting the coats outside" {
   (seated, unplaced, group) =
     each((1000, 0, 1), (1001, 0, 2), (990, 10, 1), (990, 11, 2), (3, 2000, 5))
   rolled = wave.roll(List.filled_by(seated, at => row(u8(at / 4), :stands)), :low, 12)
-  svg = draw(rolled, unplaced, request)
+  svg = svg_for(rolled, unplaced)
   expect rows_drawn(svg, ": standing") == seated and rows_drawn(svg, " with no place") == unplaced
 
   note = if group == 1 { "Each figure is one row." } else { "Each figure is up to {group} rows" }
   expect svg.contains(">{note}")
-  expect story.summary(rolled, unplaced).any(line => line.starts_with(note)) == (group > 1)
+  summary = story.summary(alone(rolled, unplaced), by_spend, none, Home {})
+  expect summary.any(line => line.starts_with(note)) == (group > 1)
   expect ([2, 5, 10].last_where(size => svg.contains("<title>{size} rows")) else 1) == group
 }
 
@@ -122,7 +122,7 @@ test "nothing in the file changes the shape of the markup" (extra: Text) {
 fn drawn_with(text: Str) -> Text {
   rows = rows_of("YYYnYn").map(each => crowd.Row { ..each, written: text, name: text })
   home = Home { test: text, failing: 1, unanswered: 1 }
-  draw(wave.roll(rows, :low, 2), 1, crowd.Request { by: text, stand: text }, home)
+  draw(alone(wave.roll(rows, :low, 2), 1), crowd.Request { by: text, stand: text }, home)
 }
 
 fn outline(svg: Str) -> List<(Size, Text)> {

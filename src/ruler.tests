@@ -1,7 +1,8 @@
 // Reads a finished picture back, so that a test can measure what a viewer would see.
 import html
+import ./attendance { Home }
 import ./bowl { Point }
-import ./crowd
+import ./helpers { alone, by_spend }
 import ./picture
 import ./wave { Wave }
 
@@ -104,10 +105,15 @@ pub fn inside(elements: [Element], at: Size) -> [Element] {
   later[..later.find_where(each => each.depth <= elements[at].depth) else later.size]
 }
 
+// Draws the picture of one crowd, from a file in which nobody stayed home.
+pub fn svg_for(rolled: Wave, unplaced: Size = 0) -> Text {
+  picture.draw(alone(rolled, unplaced), by_spend, Home {})
+}
+
 // Draws the picture, and returns the stadium without its title or its key. It's the group that has
 // been moved down.
 pub fn stadium_for(rolled: Wave) -> List<Element> {
-  elements = elements_of(picture.draw(rolled, 0, crowd.Request { by: "spend", stand: "back" }))
+  elements = elements_of(svg_for(rolled))
   at = elements.find_where(each => each.depth == 1 and not each.get("transform").is_empty())
   copy inside(elements, at else panic("the picture has a stadium"))
 }

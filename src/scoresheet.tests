@@ -1,9 +1,9 @@
 import csv
-import ./helpers { rows_of }
+import ./helpers { alone, rows_of }
 
 fn lines_for(pattern: Str, start: wave.Start, unplaced: Size) -> List<Text> {
   rolled = wave.roll(rows_of(pattern), start, 4)
-  write([Outcome { name: "", rolled, unplaced }]).lines()[1..].map(line => "{line}")
+  write(alone(rolled, unplaced)).lines()[1..].map(line => "{line}")
 }
 
 test "each section has a line, in the order that the wave meets them" {

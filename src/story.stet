@@ -2,7 +2,7 @@
 import unicode
 import ./attendance { Home }
 import ./bands
-import ./figures
+import ./crowd
 import ./outcome { Outcome }
 import ./sections { Section, Tally }
 import ./wave { Wave }
@@ -42,11 +42,8 @@ pub fn evidence(rolled: Wave) -> Text {
   "{found}: the first share below half."
 }
 
-pub fn census(rolled: Wave, unplaced: Size) -> Text {
-  counted(sections.tally(rolled.rows), unplaced)
-}
-
-pub fn census_of_crowds(outcomes: [Outcome]) -> Text {
+// Counts the rows of all these crowds together.
+pub fn census(outcomes: [Outcome]) -> Text {
   tallies = outcomes.map(each => sections.tally(each.rolled.rows))
   total = Tally {
     standing: tallies.sum(tally => tally.standing),
@@ -54,10 +51,7 @@ pub fn census_of_crowds(outcomes: [Outcome]) -> Text {
     missing: tallies.sum(tally => tally.missing),
   }
 
-  counted(total, outcomes.sum(each => each.unplaced))
-}
-
-fn counted(total: Tally, unplaced: Size) -> Text {
+  unplaced = outcomes.sum(each => each.unplaced)
   var counts: List<Text> = ["{total.standing.with_commas()} standing"]
   counts.push("{total.sitting.with_commas()} seated")
   if total.missing > 0 { counts.push("{total.missing.with_commas()} with no answer") }
@@ -68,8 +62,10 @@ fn counted(total: Tally, unplaced: Size) -> Text {
   "{(total.answered() + total.missing + unplaced).with_noun("row", "rows")}: {counts.join(", ")}."
 }
 
-// The picture's lines that account for every row of the file.
-pub fn counts(census: Str, home: Home) -> List<Text> { ["{census}"] + stayed_home(home) }
+// The lines that account for every row of the file.
+pub fn counts(outcomes: [Outcome], home: Home) -> List<Text> {
+  [census(outcomes)] + stayed_home(home)
+}
 
 // The lines that follow the count of rows. Without --where, there are none.
 fn stayed_home(home: Home) -> List<Text> {
@@ -99,43 +95,44 @@ fn is_backward(rolled: Wave) -> Bool {
   rolled.flop == 0 and last.answered() > 0 and not last.is_below_half()
 }
 
+// With --each, every crowd has its lines under its name, and the totals follow. Without it, the
+// totals are the one crowd's own count.
 pub fn summary(
-  rolled: Wave,
-  unplaced: Size,
-  absent: attendance.Absent? = none,
-  home: Home = Home {},
-) -> List<Text> {
-  var notes = stayed_home(home)
-  if grouping(figures.group_size(rolled.rows.size + unplaced)) is some(note) { notes.push(note) }
-  var lines = crowd_lines(rolled, unplaced, notes)
-  if absent is some(named) { lines.push(absence(named)) }
-  lines
-}
-
-// The summary for --each. Its notes are about the whole file.
-pub fn summary_of_crowds(
   outcomes: [Outcome],
+  request: crowd.Request,
   absent: attendance.Absent?,
-  home: Home = Home {},
+  home: Home,
 ) -> List<Text> {
-  var lines = List<Text>()
-  for each in outcomes {
-    for line in crowd_lines(each.rolled, each.unplaced, []) { lines.push("{each.name}: {line}") }
+  proved require request.each is not none or outcomes.size == 1
+
+  var totals = counts(outcomes, home)
+  if grouping(outcome.group_size(outcomes)) is some(note) { totals.push(note) }
+  var lines = if request.each is none {
+    crowd_lines(outcomes[0], totals)
+  } else {
+    by_name(outcomes) + totals
   }
 
-  lines.push(census_of_crowds(outcomes))
-  lines.append(stayed_home(home))
-  if grouping(outcome.group_size(outcomes)) is some(note) { lines.push(note) }
-  if absent is some(named) { lines.push(absence(named)) }
+  if absent is some(named) {
+    lines.push("No row has \"{named.typed}\" for {named.column}.")
+  }
+
   lines
 }
 
-fn absence(named: attendance.Absent) -> Text { "No row has \"{named.typed}\" for {named.column}." }
+fn by_name(outcomes: [Outcome]) -> List<Text> {
+  var lines = List<Text>()
+  for at, each in outcomes {
+    for line in crowd_lines(each, [census(outcomes[at..=at])]) { lines.push("{each.name}: {line}") }
+  }
 
-fn crowd_lines(rolled: Wave, unplaced: Size, count_notes: [Text]) -> List<Text> {
-  if rolled.sections.is_empty() { return ["{headline(rolled)}.", census(rolled, unplaced)] }
-  var lines: List<Text> = ["{headline(rolled)}. {evidence(rolled)}", census(rolled, unplaced)]
-  lines.extend(count_notes)
+  lines
+}
+
+fn crowd_lines(each: Outcome, counted: [Text]) -> List<Text> {
+  rolled = each.rolled
+  if rolled.sections.is_empty() { return ["{headline(rolled)}."] + counted }
+  var lines: List<Text> = ["{headline(rolled)}. {evidence(rolled)}"] + counted
   if rolled.loneliest is some(at) {
     lines.push(
       "The loneliest one standing is {rolled.rows[at].name}, at {rolled.rows[at].written}."
