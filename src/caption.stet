@@ -9,7 +9,7 @@ import ./question { Answer }
 import ./ribbon
 import ./spectators { Seat }
 import ./story
-import ./wave { Wave }
+import ./wave
 
 // The stadium is moved down by this much, so that its flag can't reach the title.
 pub const header_room = 130
@@ -22,13 +22,13 @@ pub const slab_color = "#f6ead0"
 const room = 2240.0
 const footer_top = F64(header_room + stadium_room)
 
-pub fn color_of(rolled: Wave) -> Str {
-  if rolled.sections.is_empty() { return "#6c6470" }
-  if rolled.flop is none { "#23855a" } else { "#d5301f" }
+pub fn color_of(each: Outcome) -> Str {
+  if not each.has_wave() { return "#6c6470" }
+  if each.rolled.flop is none { "#23855a" } else { "#d5301f" }
 }
 
-pub fn header(rolled: Wave, request: crowd.Request) -> Html {
-  title(story.headline(rolled), color_of(rolled), request, rolled.start)
+pub fn header(only: Outcome, request: crowd.Request) -> Html {
+  title(story.headline(only), color_of(only), request, only.rolled.start)
 }
 
 pub fn title(words: Str, color: Str, request: crowd.Request, start: wave.Start) -> Html {

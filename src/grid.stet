@@ -38,7 +38,7 @@ pub fn draw(
   title = story.title_of_crowds(column)
   footer = caption.shared_footer(y, counts, group)
   header = caption.title(title, "#5b468e", request, outcomes[0].rolled.start)
-  headlines = outcomes.map(each => "{each.name}: {story.headline(each.rolled)}.").join(" ")
+  headlines = outcomes.map(each => "{each.name}: {story.headline(each)}.").join(" ")
 
   // The clay's filters reach down as far as the page is high, but in a stadium's own units.
   height = max(footer.bottom, caption.stadium_room)
@@ -55,12 +55,7 @@ fn side_by_side(outcomes: [Outcome], cell: Cell, group: Size, edit y: F64) -> Ht
     left = F64(at) * cell.width
     middle = left + cell.width / 2.0
     words = headings[at].draw(Point { x: middle, y: stadium_top - headings[at].height() })
-    drawing = if each.rolled.sections.is_empty() {
-      only_coats(each, group)
-    } else {
-      scene.draw(each.rolled, group)
-    }
-
+    drawing = if each.has_wave() { scene.draw(each.rolled, group) } else { only_coats(each, group) }
     var bottom = plaque_top
     notes = plaque(each, story.census(outcomes[at..=at]), cell, group, middle, edit bottom)
     y = max(y, bottom + 60.0)
@@ -82,13 +77,8 @@ data Heading { name: Paragraph, headline: Paragraph, color: Text }
 fn heading_of(each: Outcome, cell: Cell) -> Heading {
   Heading {
     name: paragraph.fit(each.name, cell.room(), smallest_heading, 56.0 * cell.zoom),
-    headline: paragraph.fit(
-      story.headline(each.rolled),
-      cell.room(),
-      smallest_heading,
-      40.0 * cell.zoom,
-    ),
-    color: caption.color_of(each.rolled),
+    headline: paragraph.fit(story.headline(each), cell.room(), smallest_heading, 40.0 * cell.zoom),
+    color: caption.color_of(each),
   }
 }
 
@@ -109,10 +99,8 @@ fn only_coats(each: Outcome, group: Size) -> Html {
 
 // What's said under a stadium, with its lost property. This moves `y` past it.
 fn plaque(each: Outcome, census: Str, cell: Cell, group: Size, middle: F64, edit y: F64) -> Html {
-  Outcome { rolled, unplaced, .. } = each
-  has_wave = not rolled.sections.is_empty()
-  has_lost_property = has_wave and unplaced > 0
-  var notes: List<Text> = if has_wave { [story.evidence(rolled)] } else { [] }
+  has_lost_property = each.has_wave() and each.unplaced > 0
+  var notes: List<Text> = if each.has_wave() { [story.evidence(each.rolled)] } else { [] }
   notes.push(census)
   if has_lost_property { notes.push("Lost property") }
 
@@ -127,7 +115,7 @@ fn plaque(each: Outcome, census: Str, cell: Cell, group: Size, middle: F64, edit
 
   if has_lost_property {
     var depth = 0.0
-    coats = caption.lost_coats(unplaced, group, edit depth)
+    coats = caption.lost_coats(each.unplaced, group, edit depth)
     parts.push(scaled(coats, Point { x: middle - cell.width / 2.0, y }, cell))
     y += depth * cell.scale + 8.0
   }

@@ -12,6 +12,8 @@ pub data Rules { start: wave.Start, count: sections.Count?, aisles: List<bands.A
 // What became of one crowd. If nobody in it answered, `rolled` has its coats and no sections.
 pub data Outcome { name: Text, rolled: Wave, unplaced: Size }
 
+pub fn Outcome.has_wave(self) -> Bool { not @rolled.sections.is_empty() }
+
 // The sections hold every row of the bowl, unless there are none and the rows are all coats.
 pub spec fn is_accounted_for(rolled: Wave) -> Bool {
   sections.is_division_of(rolled.sections, rolled.rows)

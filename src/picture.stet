@@ -28,7 +28,7 @@ pub fn draw(outcomes: [Outcome], request: Request, home: Home) -> Text {
 fn full_page(only: Outcome, request: Request, counts: [Text], group: Size) -> Text {
   footer = caption.footer(only, counts, group)
   body: Html = """
-    {caption.header(only.rolled, request)}
+    {caption.header(only, request)}
     <g transform='translate(0 {caption.header_room})'>
     {scene.draw(only.rolled, group)}
     </g>
@@ -36,5 +36,5 @@ fn full_page(only: Outcome, request: Request, counts: [Text], group: Size) -> Te
     """
 
   description = "{story.evidence(only.rolled)} {counts.join(" ")}"
-  page.draw(story.headline(only.rolled), description, footer.bottom, body)
+  page.draw(story.headline(only), description, footer.bottom, body)
 }

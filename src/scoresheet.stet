@@ -3,7 +3,6 @@ import ./crowd { Row }
 import ./outcome { Outcome }
 import ./sections { Tally }
 import ./story
-import ./wave { Wave }
 
 type State = alive | dies | dead
 
@@ -15,7 +14,7 @@ pub fn write(outcomes: [Outcome]) -> Text {
 
   var text = "crowd,section,standing,seated,coats,wave\n"
   for each in outcomes {
-    for line in lines_of(each.rolled, each.unplaced) {
+    for line in lines_of(each) {
       Tally { standing, sitting, missing } = line.tally
       state = line.state?.name else ""
       text.add("{field(each.name)},{field(line.section)},{standing},{sitting},{missing},{state}\n")
@@ -25,24 +24,26 @@ pub fn write(outcomes: [Outcome]) -> Text {
   text
 }
 
-fn lines_of(rolled: Wave, unplaced: Size) -> List<Line> {
-  proved require outcome.is_accounted_for(rolled)
+fn lines_of(each: Outcome) -> List<Line> {
+  proved require outcome.is_accounted_for(each.rolled)
 
   // The columns add up to the crowd's own count.
-  claim result.sum(line => line.tally.standing) == rolled.rows.count(row => row.answer is :stands)
-  claim result.sum(line => line.tally.sitting) == rolled.rows.count(row => row.answer is :sits)
+  claim result.sum(line => line.tally.standing)
+    == each.rolled.rows.count(row => row.answer is :stands)
+  claim result.sum(line => line.tally.sitting) == each.rolled.rows.count(row => row.answer is :sits)
   claim result.sum(line => line.tally.missing)
-    == rolled.rows.count(row => row.answer is :missing) + unplaced
+    == each.rolled.rows.count(row => row.answer is :missing) + each.unplaced
 
   // Each section has its line, which says `dies` just at the flop, and `dead` just after it.
-  claim rolled.sections.size <= result.size <= rolled.sections.size + 1
-  claim every at, section in rolled.sections {
+  claim each.rolled.sections.size <= result.size <= each.rolled.sections.size + 1
+  claim every at, section in each.rolled.sections {
     result[at].tally == section.tally
       and result[at].state is some(state)
-      and (state is :dies) == (rolled.flop == at)
-      and (state is :dead) == (rolled.flop is some(flop) and flop < at)
+      and (state is :dies) == (each.rolled.flop == at)
+      and (state is :dead) == (each.rolled.flop is some(flop) and flop < at)
   }
 
+  Outcome { rolled, unplaced, .. } = each
   var lines = List<Line>()
   for at, section in rolled.sections {
     invariant lines.size == at and every done, line in lines {
@@ -55,7 +56,7 @@ fn lines_of(rolled: Wave, unplaced: Size) -> List<Line> {
     lines.push(Line { section: story.range(rolled, section), tally: section.tally, state })
   }
 
-  left_out = unplaced + if rolled.sections.is_empty() { rolled.rows.size } else { 0 }
+  left_out = unplaced + if each.has_wave() { 0 } else { rolled.rows.size }
   if left_out > 0 {
     coats = Tally { standing: 0, sitting: 0, missing: left_out }
     lines.push(Line { section: "", tally: coats, state: none })

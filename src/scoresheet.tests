@@ -1,5 +1,6 @@
 import csv
 import ./helpers { alone, rows_of }
+import ./wave
 
 fn lines_for(pattern: Str, start: wave.Start, unplaced: Size) -> List<Text> {
   rolled = wave.roll(rows_of(pattern), start, 4)

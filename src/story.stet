@@ -21,9 +21,9 @@ pub fn fraction(tally: Tally) -> Text {
   "{tally.standing.with_commas()} of {tally.answered().with_commas()}"
 }
 
-pub fn headline(rolled: Wave) -> Text {
-  if rolled.sections.is_empty() { return "No wave to measure" }
-  row = rolled.died_at() else return "The wave goes all the way around"
+pub fn headline(each: Outcome) -> Text {
+  if not each.has_wave() { return "No wave to measure" }
+  row = each.rolled.died_at() else return "The wave goes all the way around"
   "The wave dies at {row.written}"
 }
 
@@ -130,9 +130,9 @@ fn by_name(outcomes: [Outcome]) -> List<Text> {
 }
 
 fn crowd_lines(each: Outcome, counted: [Text]) -> List<Text> {
+  if not each.has_wave() { return ["{headline(each)}."] + counted }
   rolled = each.rolled
-  if rolled.sections.is_empty() { return ["{headline(rolled)}."] + counted }
-  var lines: List<Text> = ["{headline(rolled)}. {evidence(rolled)}"] + counted
+  var lines: List<Text> = ["{headline(each)}. {evidence(rolled)}"] + counted
   if rolled.loneliest is some(at) {
     lines.push(
       "The loneliest one standing is {rolled.rows[at].name}, at {rolled.rows[at].written}."
