@@ -21,7 +21,7 @@ pub fn Bead.room(self) -> Area { room_at(@center) }
 
 // At the sides of the bowl the posts line up, so the top of one can be at the foot of the next. The
 // earlier bead then stays on its post, and one of the thread's never lies on the ribbon.
-pub fn place(rolled: Wave, plan: bowl.Plan) -> List<Bead> {
+pub fn place(rolled: Wave, plan: bowl.Plan, measurement: ribbon.Layout) -> List<Bead> {
   var beads = List<Bead>()
   for section, wedge in plan.wedges {
     lift = gauge.height(rolled.sections[section].tally) else continue
@@ -29,8 +29,8 @@ pub fn place(rolled: Wave, plan: bowl.Plan) -> List<Bead> {
     beads.push(Bead { section, level, center: level })
   }
 
-  spine = ribbon.spine(rolled, plan)
-  obstacles = ribbon.obstacles(rolled, plan) + spine
+  spine = measurement.spine()
+  obstacles = measurement.obstacles() + spine
   for at in 0..beads.size {
     bead = beads[at]
     is_dead = rolled.flop is some(flop) and bead.section >= flop
@@ -79,9 +79,9 @@ fn free_place_beside(bead: Bead, beads: [Bead], obstacles: [Area]) -> Point {
   }
 }
 
-pub fn draw(rolled: Wave, plan: bowl.Plan) -> Html {
+pub fn draw(rolled: Wave, beads: [Bead]) -> Html {
   var pins = List<Html>(), drawn = List<Html>()
-  for bead in place(rolled, plan) {
+  for bead in beads {
     if bead.center != bead.level { pins.push(pin(bead)) }
     drawn.push("""
       <rect x='-34' y='-18' width='68' height='36' rx='18' fill='{bead.tint else white}'

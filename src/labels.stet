@@ -1,22 +1,21 @@
 // The labels in the stadium: one for each section, and the loneliest one's name.
 import markup
 import unicode
-import ./beads
+import ./beads { Bead }
 import ./bowl { Area, Point, rim }
 import ./clay
 import ./figures { Figure }
 import ./gauge
-import ./ribbon
 import ./story
 import ./wave { Wave }
 
 const label_height = 74.0
 
-// Each label is tied to its section's post, and has any tint that its bead has.
-pub fn of_sections(rolled: Wave, plan: bowl.Plan) -> Html {
+// Draws each label in its area. It's tied to its section's post, and has any tint that its bead
+// has.
+pub fn of_sections(rolled: Wave, plan: bowl.Plan, areas: [Area], threaded: [Bead]) -> Html {
   var strings = List<Html>(), plaques = List<Html>(), words = List<Html>()
-  threaded = beads.place(rolled, plan)
-  for at, area in place_labels(rolled, plan) {
+  for at, area in areas {
     (section, angle) = (rolled.sections[at], plan.wedges[at].angle(0.5))
     strings.push(clay.stroke([area.center, outline_at(angle)], "#5b468e", 3.0))
     tint = threaded.first_where(bead => bead.section == at)?.tint
@@ -35,9 +34,8 @@ fn outline_at(angle: F64) -> Point {
   gauge.above(angle, F64(gauge.full) * (0.5 - 2.0 * angle.cos()).clamp(0.0, 1.0))
 }
 
-// Each label takes the nearest free place outside the outline.
-fn place_labels(rolled: Wave, plan: bowl.Plan) -> List<Area> {
-  var taken = ribbon.obstacles(rolled, plan) + beads.place(rolled, plan).map(bead => bead.room())
+// Each label takes the nearest free place outside the outline, clear of what's `taken` already.
+pub fn place(rolled: Wave, plan: bowl.Plan, take taken: List<Area>) -> List<Area> {
   for at, wedge in plan.wedges {
     section = rolled.sections[at]
     wanted = max(
@@ -47,7 +45,7 @@ fn place_labels(rolled: Wave, plan: bowl.Plan) -> List<Area> {
 
     width = min(wanted + 28.0, if plan.wedges.size > 12 { 210.0 } else { 265.0 })
     places = places_near(wedge.angle(0.5), width)
-    free = places.find_where(place => not taken.any(area => area.overlaps(place)))
+    free = places.find_where(each => not taken.any(area => area.overlaps(each)))
 
     // If every place is taken, a crowded label is better than none.
     taken.push(places[free else 0])
@@ -71,7 +69,7 @@ fn places_near(angle: F64, width: F64) -> List<Area> {
     }
   }
 
-  places.sorted_by(place => place.0).map(place => place.1)
+  places.sorted_by(each => each.0).map(each => each.1)
 }
 
 // The tag lies on the pitch, where it hides nobody, and a string leads to a ring around its owner.

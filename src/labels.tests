@@ -2,6 +2,7 @@ import ./bands
 import ./cell
 import ./crowd { Row }
 import ./helpers
+import ./scene
 import ./sections
 
 test "labels cover neither each other nor the flag, wherever the wave dies" {
@@ -62,9 +63,8 @@ test "nor where long labels of narrow sections have to make way for beads" {
 }
 
 fn expect_clear_labels(rolled: Wave) {
-  plan = bowl.plan(rolled.sections.map(section => section.to - section.from), rolled.start)
-  placed = place_labels(rolled, plan)
+  scene.Layout { labels: placed, measurement, .. } = scene.lay_out(rolled, 1)
   for at, label in placed {
-    expect not (placed[..at] + ribbon.obstacles(rolled, plan)).any(area => area.overlaps(label))
+    expect not (placed[..at] + measurement.obstacles()).any(area => area.overlaps(label))
   }
 }

@@ -14,17 +14,50 @@ const thickness = 54.0
 pub const railing_color = "#2f9aa3"
 const wood = "#e2b877"
 
-pub fn draw(rolled: Wave, plan: bowl.Plan) -> Html {
+// Where the clay lies. The two curves are smooth, and a wave that survives has no `death`.
+pub type Layout { ribbon: List<Knot>, thread: List<Knot>, death: Death? }
+
+data Death { fall: Flop, flag: Flag }
+
+// The measurement makes way for nothing, so this is placed first.
+pub fn place(rolled: Wave, plan: bowl.Plan) -> Layout {
   course = gauge.course(rolled, plan)
   (ribbon, thread) = (gauge.eased(course.ribbon), gauge.eased(course.thread))
+  row = rolled.died_at() else return Layout { ribbon, thread, death: none }
+  fall = flop_at(ribbon[ribbon.size - 1].angle, rolled.start)
+  Layout { ribbon, thread, death: Death { fall, flag: plant_flag(fall, row.written) } }
+}
+
+// Returns a chain of small areas along the middle of the ribbon.
+pub fn Layout.spine(self) -> List<Area> {
+  points(@ribbon).map(center => Area { center, width: thickness / 2.0, height: thickness / 2.0 })
+}
+
+// Returns the areas of the flag and the fallen clay, which labels and moved beads keep out of.
+pub fn Layout.obstacles(self) -> List<Area> {
+  Death { fall, flag } = @death else return []
+  Flag { foot, top, side, width, .. } = flag
+  [
+    Area { center: top.moved(side * width / 2.0, 44.0), width: width + 16.0, height: 124.0 },
+    Area { center: foot.toward(top, 0.5), width: 24.0, height: foot.y - top.y },
+    Area { center: fall.puddle, width: 170.0, height: 60.0 },
+    Area {
+      center: fall.fold.toward(fall.puddle, 0.5).moved(fall.direction.x * 20.0, 0.0),
+      width: (fall.puddle.x - fall.fold.x).abs() + 80.0,
+      height: fall.puddle.y - fall.fold.y,
+    },
+  ]
+}
+
+pub fn draw(rolled: Wave, plan: bowl.Plan, layout: Layout) -> Html {
+  Layout { ribbon, thread, death } = layout
   var rng = random.new(2)
   var sausage: List<Html> = [clay.stroke(points(ribbon), red, thickness), arrows(ribbon, edit rng)]
   var flags = List<Html>()
-  if rolled.died_at() is some(row) {
-    fall = flop_at(ribbon[ribbon.size - 1].angle, rolled.start)
-    sausage.insert(0, tongue(fall, edit rng))
+  if death is some(died) {
+    sausage.insert(0, tongue(died.fall, edit rng))
     sausage.push(coil(points(ribbon)[0]))
-    flags.push(flag(fall, row.written))
+    flags.push(died.flag.draw())
   }
 
   Html.join([
@@ -81,8 +114,8 @@ fn arrows(curve: [Knot], edit rng: random.Rng) -> Html {
     since_last += right.hypot(down)
     if since_last < 62.0 { continue }
     since_last = 0.0
-    place = "translate({clay.pair(path[at])}) rotate({clay.number(down.atan2(right).to_degrees())})"
-    marks.push("<path d='M-9-15L6 0L-9 15L-4 0z' transform='{place}'/>")
+    pose = "translate({clay.pair(path[at])}) rotate({clay.number(down.atan2(right).to_degrees())})"
+    marks.push("<path d='M-9-15L6 0L-9 15L-4 0z' transform='{pose}'/>")
     if rng.chance(0.3) { marks.push(clay.thumbprint(path[at], 0.62, edit rng)) }
   }
 
@@ -140,7 +173,7 @@ fn tongue(fall: Flop, edit rng: random.Rng) -> Html {
 }
 
 // The toothpick runs from `foot` to `top`, and the paper flies to one `side`, which is -1 or 1.
-data Flag { foot: Point, top: Point, side: F64, width: F64 }
+data Flag { foot: Point, top: Point, side: F64, width: F64, value: Text }
 
 // The flag flies away from the stadium, so that it covers no measurement.
 fn plant_flag(fall: Flop, value: Str) -> Flag {
@@ -148,34 +181,12 @@ fn plant_flag(fall: Flop, value: Str) -> Flag {
   foot = if fall.is_at_back { fall.fold } else { fall.puddle.moved(side * 40.0, 4.0) }
   top = foot.moved(side * 12.0, if fall.is_at_back { -290.0 } else { -130.0 })
   room = bowl.middle - (top.x - bowl.middle).abs() - 12.0
-  Flag { foot, top, side, width: min(max(clay.text_width(value, 54.0) + 56.0, 190.0), room) }
+  width = min(max(clay.text_width(value, 54.0) + 56.0, 190.0), room)
+  Flag { foot, top, side, width, value }
 }
 
-// Returns a chain of small areas along the middle of the ribbon.
-pub fn spine(rolled: Wave, plan: bowl.Plan) -> List<Area> {
-  points(gauge.eased(gauge.course(rolled, plan).ribbon))
-    .map(center => Area { center, width: thickness / 2.0, height: thickness / 2.0 })
-}
-
-// Returns the areas of the flag and the fallen clay, which labels and moved beads keep out of.
-pub fn obstacles(rolled: Wave, plan: bowl.Plan) -> List<Area> {
-  (some(flop), some(row)) = (rolled.flop, rolled.died_at()) else return []
-  fall = flop_at(plan.wedges[flop].from, rolled.start)
-  Flag { foot, top, side, width } = plant_flag(fall, row.written)
-  [
-    Area { center: top.moved(side * width / 2.0, 44.0), width: width + 16.0, height: 124.0 },
-    Area { center: foot.toward(top, 0.5), width: 24.0, height: foot.y - top.y },
-    Area { center: fall.puddle, width: 170.0, height: 60.0 },
-    Area {
-      center: fall.fold.toward(fall.puddle, 0.5).moved(fall.direction.x * 20.0, 0.0),
-      width: (fall.puddle.x - fall.fold.x).abs() + 80.0,
-      height: fall.puddle.y - fall.fold.y,
-    },
-  ]
-}
-
-fn flag(fall: Flop, value: Str) -> Html {
-  Flag { foot, top, side, width } = plant_flag(fall, value)
+fn Flag.draw(self) -> Html {
+  Flag { foot, top, side, width, value } = self
   (far, center) = (top.moved(side * width, 0.0), top.moved(side * (width / 2.0 - 6.0), 0.0))
   paper = [top, far.moved(0.0, -4.0), far.moved(-side * 20.0, 48.0), far.moved(0.0, 100.0)]
   outline = clay.line(paper + [top.moved(-side * 5.0, 98.0)])

@@ -1,11 +1,12 @@
 import ./beads
 import ./helpers { rows_of }
+import ./scene
 import ./sections
 
 fn drawn(pattern: Str, count: sections.Count) -> Text {
   rolled = wave.roll(rows_of(pattern), :low, count)
-  plan = bowl.plan(rolled.sections.map(section => section.to - section.from), :low)
-  beads.draw(rolled, plan).xml() + draw(rolled, plan).xml()
+  layout = scene.lay_out(rolled, 1)
+  beads.draw(rolled, layout.beads).xml() + draw(rolled, layout.plan, layout.measurement).xml()
 }
 
 fn lettering(svg: Str) -> List<Text> {
