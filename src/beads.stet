@@ -9,13 +9,17 @@ import ./wave { Wave }
 const white = "#fffdf6"
 const tints: List<Text> = ["#ffd95e", "#8fdcff", "#ffb3d1", "#a5e88f", "#cdb8ff", "#ffb680"]
 
+// A bead is this large, and its ends are half circles.
+const width = 68.0
+const height = 36.0
+
 // `level` is the point on the section's post that's as high as its share. The bead is threaded
 // there if there's room, and is otherwise straight to one side of it. If the post alone doesn't
 // show whose it is, it has a `tint`, which its section's label has too.
 pub data Bead { section: Size, level: Point, center: Point, tint: Text? = none }
 
 // A bead's outline, and a little space around it.
-fn room_at(center: Point) -> Area { Area { center, width: 84.0, height: 42.0 } }
+fn room_at(center: Point) -> Area { Area { center, width: width + 16.0, height: height + 6.0 } }
 
 pub fn Bead.room(self) -> Area { room_at(@center) }
 
@@ -33,9 +37,8 @@ pub fn place(rolled: Wave, plan: bowl.Plan, measurement: ribbon.Layout) -> List<
   obstacles = measurement.obstacles() + spine
   for at in 0..beads.size {
     bead = beads[at]
-    is_dead = rolled.flop is some(flop) and bead.section >= flop
     if beads[..at].any(earlier => earlier.room().overlaps(bead.room()))
-        or (is_dead and is_on_ribbon(bead, spine)) {
+        or (rolled.is_dead_in(bead.section) and is_on_ribbon(bead, spine)) {
       beads[at].center = free_place_beside(bead, beads, obstacles)
     }
   }
@@ -52,14 +55,14 @@ pub fn place(rolled: Wave, plan: bowl.Plan, measurement: ribbon.Layout) -> List<
 
 // A bead whose end just touches the ribbon doesn't count.
 fn is_on_ribbon(bead: Bead, spine: [Area]) -> Bool {
-  spine.any(area => area.overlaps(Area { center: bead.center, width: 36.0, height: 36.0 }))
+  middle = Area { center: bead.center, width: height, height }
+  spine.any(area => area.overlaps(middle))
 }
 
 fn is_on_its_post_alone(bead: Bead, plan: bowl.Plan) -> Bool {
-  posts = plan.wedges.map(wedge => Area {
-    center: gauge.above(wedge.angle(0.5), F64(gauge.railing)),
-    width: 0.0,
-    height: F64(gauge.full) / 10.0,
+  posts = plan.wedges.map(wedge => {
+    (foot, top) = gauge.post(wedge)
+    Area { center: foot.toward(top, 0.5), width: 0.0, height: foot.y - top.y }
   })
 
   bead.center == bead.level and posts.count(post => post.overlaps(bead.room())) == 1
@@ -80,16 +83,18 @@ fn free_place_beside(bead: Bead, beads: [Bead], obstacles: [Area]) -> Point {
 }
 
 pub fn draw(rolled: Wave, beads: [Bead]) -> Html {
+  (left, top, radius) = (-width / 2.0, -height / 2.0, height / 2.0)
   var pins = List<Html>(), drawn = List<Html>()
   for bead in beads {
     if bead.center != bead.level { pins.push(pin(bead)) }
+    color = bead.tint else white
     drawn.push("""
-      <rect x='-34' y='-18' width='68' height='36' rx='18' fill='{bead.tint else white}'
+      <rect x='{left}' y='{top}' width='{width}' height='{height}' rx='{radius}' fill='{color}'
         transform='translate({clay.pair(bead.center)})' stroke='{thread_color}' stroke-width='3'/>
       """)
 
     percent = gauge.percent(rolled.sections[bead.section].tally)
-    drawn.push(clay.lettering(percent, bead.center, 25.0, 56.0))
+    drawn.push(clay.lettering(percent, bead.center, 25.0, width - 12.0))
   }
 
   Html.join(pins + drawn)

@@ -114,7 +114,7 @@ fn key(y: F64) -> Html {
 }
 
 fn under(words: Str, x: F64, y: F64) -> Html {
-  clay.lettering(words, Point { x, y: y + 38.0 }, 26.0, 390.0, "#5b468e")
+  clay.lettering(words, Point { x, y: y + 38.0 }, 26.0, 390.0, clay.purple)
 }
 
 fn squiggle(x: F64, y: F64) -> List<Point> {
@@ -126,7 +126,7 @@ fn fence(x: F64, y: F64) -> Html {
     <g transform='translate({clay.pair(Point { x, y })})' fill='none' stroke-width='7'>
     <path d='M-100 0h200M-100-44h200M-80 0v-44M-40 0v-44M40 0v-44M80 0v-44'
       stroke='{ribbon.railing_color}'/>
-    <path d='M0 0v-88m-10 0h20' stroke='#5b468e'/></g>
+    <path d='M0 0v-88m-10 0h20' stroke='{clay.purple}'/></g>
     """
 }
 

@@ -5,6 +5,7 @@ import unicode
 import ./bowl { Point, Ring }
 
 pub const ink = "#35203f"
+pub const purple = "#5b468e"
 pub const cream = "#fff6e0"
 
 pub fn number(value: F64) -> Text { "{value.round_to(1)}" }

@@ -34,6 +34,11 @@ pub fn percent(tally: Tally) -> Text {
 // Every height in the picture goes through here: straight up from the rim, at one scale.
 pub fn above(angle: F64, lift: F64) -> Point { bowl.rim.at(angle).moved(0.0, -lift / 10.0) }
 
+// Returns the foot and the top of the post in the middle of a section.
+pub fn post(wedge: bowl.Wedge) -> (Point, Point) {
+  (bowl.rim.at(wedge.angle(0.5)), above(wedge.angle(0.5), F64(full)))
+}
+
 // A point that the measurement passes through.
 pub data Knot { angle: F64, lift: F64 }
 

@@ -37,7 +37,7 @@ pub fn draw(
 
   title = story.title_of_crowds(column)
   footer = caption.shared_footer(y, counts, group)
-  header = caption.title(title, "#5b468e", request, outcomes[0].rolled.start)
+  header = caption.title(title, clay.purple, request, outcomes[0].rolled.start)
   headlines = outcomes.map(each => "{each.name}: {story.headline(each)}.").join(" ")
 
   // The clay's filters reach down as far as the page is high, but in a stadium's own units.

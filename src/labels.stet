@@ -17,13 +17,13 @@ pub fn of_sections(rolled: Wave, plan: bowl.Plan, areas: [Area], threaded: [Bead
   var strings = List<Html>(), plaques = List<Html>(), words = List<Html>()
   for at, area in areas {
     (section, angle) = (rolled.sections[at], plan.wedges[at].angle(0.5))
-    strings.push(clay.stroke([area.center, outline_at(angle)], "#5b468e", 3.0))
+    strings.push(clay.stroke([area.center, outline_at(angle)], clay.purple, 3.0))
     tint = threaded.first_where(bead => bead.section == at)?.tint
     plaques.push(clay.plaque(area, tint else clay.cream))
     (range, count) = (story.range(rolled, section, " – "), story.fraction(section.tally))
     room = area.width - 20.0
     words.push(clay.lettering(range, area.center.moved(0.0, -15.0), 28.0, room))
-    words.push(clay.lettering(count, area.center.moved(0.0, 15.0), 22.0, room, "#5b468e"))
+    words.push(clay.lettering(count, area.center.moved(0.0, 15.0), 22.0, room, clay.purple))
   }
 
   Html.join([Html.join(strings), clay.molded(plaques), Html.join(words)])

@@ -97,9 +97,9 @@ fn railing(plan: bowl.Plan) -> Html {
   bars.push(clay.stroke(clay.arc(rim, 0.0, tau), railing_color, 9.0))
   bars.push(clay.stroke(clay.sweep(0.0, tau).map(angle => above(angle, half)), railing_color, 12.0))
   for wedge in plan.wedges {
-    (foot, top) = (rim.at(wedge.angle(0.5)), above(wedge.angle(0.5), F64(gauge.full)))
-    posts.push(clay.stroke([foot, top], "#5b468e", 7.0))
-    posts.push(clay.stroke([top.moved(-10.0, 0.0), top.moved(10.0, 0.0)], "#5b468e", 6.0))
+    (foot, top) = gauge.post(wedge)
+    posts.push(clay.stroke([foot, top], clay.purple, 7.0))
+    posts.push(clay.stroke([top.moved(-10.0, 0.0), top.moved(10.0, 0.0)], clay.purple, 6.0))
   }
 
   Html.join([clay.molded(bars), Html.join(posts)])
@@ -205,12 +205,12 @@ fn unmeasured(rolled: Wave, plan: bowl.Plan, curve: [Knot]) -> Html {
   for at, wedge in plan.wedges {
     if rolled.sections[at].tally.answered() > 0 { continue }
     (low, high) = (min(wedge.from, wedge.to), max(wedge.from, wedge.to))
-    is_dead = rolled.flop is some(flop) and at > flop
+    width = if rolled.is_dead_in(at) { 7.0 } else { thickness }
 
     // A loop that's closed runs on into a second lap.
     for run in curve.chunks_by(knot => low < knot.angle.floor_mod(tau) < high) {
       if not (low < run[0].angle.floor_mod(tau) < high) { continue }
-      patches.push(clay.stroke(points(run), "#c9c4cc", if is_dead { 7.0 } else { thickness }))
+      patches.push(clay.stroke(points(run), "#c9c4cc", width))
     }
   }
 

@@ -50,7 +50,7 @@ fn wall(edit rng: random.Rng) -> Html {
     corner = clay.pair(edge.at(angle).moved(-half, wall_height - 8.0))
     curve = "a{clay.number(half)} 22 0 0 1 {clay.number(half * 2.0)} 0"
     path = "M{corner}v-{tall}{curve}v{tall}z"
-    parts.push("<path d='{path}' fill='#5b468e'/>")
+    parts.push("<path d='{path}' fill='{clay.purple}'/>")
   }
 
   for _ in 0..8 {

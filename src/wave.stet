@@ -202,6 +202,9 @@ fn end_section(divided: [Section]) -> Size? {
   first_below_half(divided) else divided.find_last_where(section => section.tally.answered() > 0)
 }
 
+// The wave is dead from the section of its flop onward, even where the share recovers.
+pub fn Wave.is_dead_in(self, section: Size) -> Bool { @flop is some(flop) and section >= flop }
+
 // Returns the row whose value goes on the flag.
 pub fn Wave.died_at(self) -> read Row? {
   claim (result is none) == (@flop is none)
