@@ -1,5 +1,4 @@
-import ./helpers { Small, rows_of, sorted_rows }
-import ./question { Answer }
+import ./helpers { PeopleWithAnAnswer, plan_for, rows_of, sorted_rows }
 
 fn tally(standing: Size, sitting: Size) -> Tally { Tally { standing, sitting, missing: 3 } }
 
@@ -10,14 +9,8 @@ test "a percentage never flatters" {
   expect percent(tally(0, 5)) == "0%"
 }
 
-fn plan_for(rolled: Wave) -> bowl.Plan {
-  bowl.plan(rolled.sections.map(section => section.to - section.from), rolled.start)
-}
-
-type People = List<(Small, Answer)> where it.any(person => person.1 is not :missing)
-
 test "over each section, the measurement is as high as its share" (
-  people: People,
+  people: PeopleWithAnAnswer,
   start: wave.Start,
   count: sections.Count,
 ) {

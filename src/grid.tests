@@ -2,7 +2,7 @@
 import ./attendance { Home }
 import ./helpers { Member, by_plan, file_of_members, outcomes_of }
 import ./picture
-import ./ruler { Element, is_at, strokes }
+import ./ruler { Element, beads_in, is_at, outline, posts_in, rows_drawn, strokes, words_in }
 
 fn page_for(outcomes: [Outcome]) -> List<Element> {
   ruler.elements_of(picture.draw(outcomes, by_plan, Home {}))
@@ -21,17 +21,6 @@ fn cells_in(page: [Element]) -> List<List<Element>> {
 // Returns the place of the group that has the stadium, or the coats in place of one.
 fn scene_in(cell: [Element]) -> Size {
   cell.find_where(each => each.is_a("g")) else panic("a cell has a scene")
-}
-
-fn words_in(elements: [Element]) -> List<Text> {
-  elements.filter(each => each.is_a("text")).map(text => text.words)
-}
-
-// Adds up the rows that the figures with this ending in their tooltips stand for.
-fn rows_drawn(cell: [Element], ending: Str) -> Int {
-  cell
-    .filter(each => each.is_a("title") and each.words.ends_with(ending))
-    .sum(title => title.words.cut_text(" row").0.replace(",", "").to_int() else 1)
 }
 
 // Every crowd has shares of 100%, 75% and 25%, but no two have as many rows.
@@ -76,11 +65,11 @@ test "a crowd's stadium is the very one that it has alone" {
 
 test "the same share is the same height in every stadium" {
   cells = cells_in(page_for(numbered(each(1, 2, 4, 5, 12))))
-  first = strokes(cells[0], "#5b468e", "7")[0]
+  first = posts_in(cells[0])[0]
   height = first[0].y - first[1].y
   expect height > 56.0
   for cell in cells {
-    (posts, beads) = (strokes(cell, "#5b468e", "7"), cell.filter(each => each.get("rx") == "18"))
+    (posts, beads) = (posts_in(cell), beads_in(cell))
     expect posts.size == 3
     for at, share in [1.0, 0.75, 0.25] {
       (foot, line) = (posts[at][0], if at < 2 { ("#ee3f2b", "54") } else { ("#a3172b", "5") })
@@ -190,16 +179,15 @@ test "neither a crowd's name nor its column can become markup" (extra: Text) {
   set_time_limit(120s)
   text = each("</svg>", "<!--", "]]>", "'/><g a='", "&lt;", "\u{0}\u{1b}\u{ffff}") + extra
   var outcomes = numbered(1)
-  plain = outline(page_for(outcomes))
+  plain = picture.draw(outcomes, by_plan, Home {})
   outcomes[0].name = text
   svg = picture.draw(outcomes, crowd.Request { ..by_plan, each: text }, Home {})
   expect svg.chars.all(c => c is '\t' | '\n' | '\r' | ' '..='\u{fffd}' or c > '\u{ffff}')
-  expect outline(ruler.elements_of(svg)) == plain
+  expect without_repeats(outline(svg)) == without_repeats(outline(plain))
 }
 
 // A name may take any number of lines.
-fn outline(page: [Element]) -> List<(Size, Text)> {
-  var shape = page.map(element => (element.depth, element.signature()))
+fn without_repeats(take shape: List<(Size, Text)>) -> List<(Size, Text)> {
   shape.dedup()
   shape
 }

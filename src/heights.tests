@@ -4,10 +4,9 @@ import ./bowl { Point, rim }
 import ./caption
 import ./clay
 import ./gauge
-import ./helpers { Small, rows_of, sorted_rows }
-import ./question { Answer }
+import ./helpers { PeopleWithAnAnswer, plan_for, rows_of, sorted_rows }
 import ./ribbon
-import ./ruler { is_at, passes_through, stadium_for, strokes }
+import ./ruler { beads_in, is_at, passes_through, posts_in, stadium_for, strokes }
 import ./sections
 import ./wave { Wave }
 
@@ -21,9 +20,9 @@ fn over_rim(angle: F64, share: F64) -> Point {
 
 fn expect_true_heights(rolled: Wave) {
   stadium = stadium_for(rolled)
-  plan = bowl.plan(rolled.sections.map(section => section.to - section.from), rolled.start)
-  posts = strokes(stadium, "#5b468e", "7")
-  beads = stadium.filter(each => each.is_a("rect") and each.get("stroke") == ribbon.thread_color)
+  plan = plan_for(rolled)
+  posts = posts_in(stadium)
+  beads = beads_in(stadium)
   pins = strokes(stadium, clay.ink, "4")
   ribbons = strokes(stadium, ribbon.red, "54")
   threads = strokes(stadium, ribbon.thread_color, "5")
@@ -74,10 +73,8 @@ fn follows(line: [Point], curve: [gauge.Knot]) -> Bool {
   line.size == expected.size and every at in 0..line.size { is_at(line[at], expected[at]) }
 }
 
-type People = List<(Small, Answer)> where it.any(person => person.1 is not :missing)
-
 test "the ribbon, the thread and the beads are drawn as high as each share" (
-  people: People,
+  people: PeopleWithAnAnswer,
   start: wave.Start,
   count: sections.Count,
 ) {
@@ -154,7 +151,7 @@ test "the measurement is gray over a section of coats, and only there" {
     each(("??Y?YY??n???", [0, 3], [5]), ("??Y?YY??Yn??", [0, 3, 5], []), ("Y?Y?Y?n?n?n?", [], []))
 
   stadium = stadium_for(wave.roll(rows_of(pattern), :low, 6))
-  posts = strokes(stadium, "#5b468e", "7")
+  posts = posts_in(stadium)
   for (width, expected) in [("54", ribbon_posts), ("7", thread_posts)] {
     patches = strokes(stadium, "#c9c4cc", width)
     for at, post in posts {

@@ -1,5 +1,6 @@
 import random
 import ./attendance
+import ./bowl
 import ./crowd { Row }
 import ./outcome { Outcome, Rules }
 import ./question { Answer }
@@ -22,6 +23,11 @@ pub fn rows_of(pattern: Str) -> List<Row> {
 
 // Few enough values that ties are common.
 pub type Small = u8 where it < 30
+
+pub type People = List<(Small, Answer)> where it.size > 0
+
+// A crowd only has a wave if somebody in it answered.
+pub type PeopleWithAnAnswer = List<(Small, Answer)> where it.any(person => person.1 is not :missing)
 
 pub fn sorted_rows(people: [(Small, Answer)]) -> List<Row> {
   people.map(((value, answer)) => row(value, answer)).sorted_by(each => each.key)
@@ -69,6 +75,11 @@ pub fn outcomes_of(
   rules: Rules = Rules { start: :low, count: none, aisles: [] },
 ) -> List<Outcome> {
   outcome.of_parts(split.into_parts(attendance.read(file, request)), rules)
+}
+
+// The bowl of a crowd that's small enough to have a figure for each row.
+pub fn plan_for(rolled: Wave) -> bowl.Plan {
+  bowl.plan(rolled.sections.map(section => section.to - section.from), rolled.start)
 }
 
 // Each section has a value of its own. One has a heap of coats, which squeezes the others together.

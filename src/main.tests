@@ -132,7 +132,7 @@ test "the flag and the headline pass over the coats that begin the flop's sectio
     expect summary_for(file, "--stand ok")
       .starts_with("The wave dies at 71. In the section for 69 to 84, 0 of 14 stand")
     svg = read_file("out.svg") else panic("it was saved")
-    words = ruler.elements_of(svg).filter(each => each.is_a("text")).map(text => text.words)
+    words = ruler.words_in(ruler.elements_of(svg))
     expect words[0] == "The wave dies at 71"
     expect words[(words.find("died at") else panic("there's a flag")) + 1] == "71"
   })

@@ -1,11 +1,9 @@
 import ./clay
-import ./helpers { Small, alone, by_spend, row, rows_of, sorted_rows }
+import ./helpers { People, alone, by_spend, row, rows_of, sorted_rows }
 import ./question { Answer }
-import ./ruler { svg_for }
+import ./ruler { outline, rows_drawn, svg_for }
 import ./sections
 import ./wave
-
-type People = List<(Small, Answer)> where it.size > 0
 
 test "each row is one figure, in the right pose" (
   people: People,
@@ -44,14 +42,6 @@ test "only someone beyond the flop is labeled by name" {
   expect not svg_for(wave.roll(rows_of(each("YYYnnn", "YYYYYn")), :low, 2)).contains("loneliest")
 }
 
-// Adds up the rows that the figures with this ending in their tooltips stand for.
-fn rows_drawn(svg: Str, ending: Str) -> Int {
-  svg.lines().filter(line => line.contains("{ending}</title>")).sum(line => {
-    title = line.cut_text("<title>").1 else panic("the line has a title")
-    title.cut_text(" row").0.replace(",", "").to_int() else 1
-  })
-}
-
 test "a large crowd is grouped, says so, and still adds up" {
   rows = List.filled_by(2500, at => row(u8(at / 10), match at % 7 {
     0 => :missing
@@ -61,10 +51,11 @@ test "a large crowd is grouped, says so, and still adds up" {
 
   svg = svg_for(wave.roll(rows, :low, 12), 13)
   expect svg.contains(">Each figure is up to 5 rows")
-  expect rows_drawn(svg, ": standing") == 714
-  expect rows_drawn(svg, ": seated") == 1428
-  expect rows_drawn(svg, ": no answer") == 358
-  expect rows_drawn(svg, " with no place") == 13
+  elements = ruler.elements_of(svg)
+  expect rows_drawn(elements, ": standing") == 714
+  expect rows_drawn(elements, ": seated") == 1428
+  expect rows_drawn(elements, ": no answer") == 358
+  expect rows_drawn(elements, " with no place") == 13
 }
 
 test "the caption says what was asked, and accounts for every row" {
@@ -102,7 +93,9 @@ test "grouping is stated as soon as it begins, counting the coats outside" {
     each((1000, 0, 1), (1001, 0, 2), (990, 10, 1), (990, 11, 2), (3, 2000, 5))
   rolled = wave.roll(List.filled_by(seated, at => row(u8(at / 4), :stands)), :low, 12)
   svg = svg_for(rolled, unplaced)
-  expect rows_drawn(svg, ": standing") == seated and rows_drawn(svg, " with no place") == unplaced
+  elements = ruler.elements_of(svg)
+  expect rows_drawn(elements, ": standing") == seated
+    and rows_drawn(elements, " with no place") == unplaced
 
   note = if group == 1 { "Each figure is one row." } else { "Each figure is up to {group} rows" }
   expect svg.contains(">{note}")
@@ -123,8 +116,4 @@ fn drawn_with(text: Str) -> Text {
   rows = rows_of("YYYnYn").map(each => crowd.Row { ..each, written: text, name: text })
   home = Home { test: text, failing: 1, unanswered: 1 }
   draw(alone(wave.roll(rows, :low, 2), 1), crowd.Request { by: text, stand: text }, home)
-}
-
-fn outline(svg: Str) -> List<(Size, Text)> {
-  ruler.elements_of(svg).map(element => (element.depth, element.signature()))
 }

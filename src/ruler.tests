@@ -1,9 +1,12 @@
 // Reads a finished picture back, so that a test can measure what a viewer would see.
 import html
+import markup
 import ./attendance { Home }
 import ./bowl { Point }
+import ./clay
 import ./helpers { alone, by_spend }
 import ./picture
+import ./ribbon
 import ./wave { Wave }
 
 // Where an element's origin and its two unit steps land on the page.
@@ -99,6 +102,9 @@ pub fn elements_of(svg: Str) -> List<Element> {
   elements
 }
 
+// Reads a part of a picture on its own.
+pub fn elements_in(drawing: Html) -> List<Element> { elements_of("<defs></defs>{drawing.xml()}") }
+
 // Returns all that's inside the element at this position.
 pub fn inside(elements: [Element], at: Size) -> [Element] {
   later = elements[at + 1..]
@@ -124,6 +130,34 @@ pub fn strokes(elements: [Element], color: Str, width: Str) -> List<List<Point>>
     .filter(each => each.is_a("path") and each.get("stroke") == color)
     .filter(path => path.get("stroke-width") == width)
     .map(path => path.corners())
+}
+
+// Returns each section's post, from its foot to its top.
+pub fn posts_in(elements: [Element]) -> List<List<Point>> { strokes(elements, clay.purple, "7") }
+
+// Returns each section's string, from its label to its post.
+pub fn strings_in(elements: [Element]) -> List<List<Point>> { strokes(elements, clay.purple, "3") }
+
+pub fn is_bead(element: Element) -> Bool {
+  element.is_a("rect") and element.get("stroke") == ribbon.thread_color
+}
+
+pub fn beads_in(elements: [Element]) -> List<Element> { elements.filter(is_bead) }
+
+pub fn words_in(elements: [Element]) -> List<Text> {
+  elements.filter(each => each.is_a("text")).map(text => text.words)
+}
+
+// Adds up the rows that the figures with this ending in their tooltips stand for.
+pub fn rows_drawn(elements: [Element], ending: Str) -> Int {
+  elements
+    .filter(each => each.is_a("title") and each.words.ends_with(ending))
+    .sum(title => title.words.cut_text(" row").0.replace(",", "").to_int() else 1)
+}
+
+// Returns the shape of the markup, without its words or its attributes' values.
+pub fn outline(svg: Str) -> List<(Size, Text)> {
+  elements_of(svg).map(element => (element.depth, element.signature()))
 }
 
 pub fn distance(one: Point, other: Point) -> F64 { (one.x - other.x).hypot(one.y - other.y) }

@@ -4,9 +4,9 @@ import ./bowl { Point }
 import ./caption
 import ./crowd { Row }
 import ./figures
-import ./helpers { Small, row, rows_of, sorted_rows }
+import ./helpers { People, plan_for, row, rows_of, sorted_rows }
 import ./question { Answer }
-import ./ruler { Element, distance, is_at, stadium_for, strokes }
+import ./ruler { Element, distance, is_at, posts_in, stadium_for, strings_in, strokes }
 import ./sections
 import ./spectators { Seat }
 import ./wave { Wave }
@@ -69,7 +69,7 @@ table pose(answer: Answer) -> Str {
 
 fn expect_seated_in_order(rolled: Wave) {
   drawn = figures_in(stadium_for(rolled))
-  plan = bowl.plan(rolled.sections.map(section => section.to - section.from), rolled.start)
+  plan = plan_for(rolled)
   expect drawn.size == rolled.rows.size
   for at, section in rolled.sections {
     var angles: List<F64> = [plan.wedges[at].from]
@@ -102,8 +102,6 @@ fn expect_name_tied_to_its_owner(rolled: Wave) {
   // A figure's scale is rounded to a hundredth, which moves its chest by up to 0.19 more.
   expect distance(rings[0].center(), owner.chest) < 0.35
 }
-
-type People = List<(Small, Answer)> where it.size > 0
 
 test "the crowd is drawn in order around the bowl, each in their own section" (
   people: People,
@@ -173,7 +171,7 @@ test "groups sit in order, and the name is tied to one person among them" {
 test "each label is tied to the post of the section that it describes" {
   start = each(wave.Start.all)
   stadium = stadium_for(wave.roll(rows_of("YYn???YYYYY?"), start, 4))
-  (strings, posts) = (strokes(stadium, "#5b468e", "3"), strokes(stadium, "#5b468e", "7"))
+  (strings, posts) = (strings_in(stadium), posts_in(stadium))
   var labels = List<(F64, Text)>()
   for string in strings {
     (plaque, knot) = (string[0], string[1])
