@@ -30,7 +30,7 @@ test "a spreadsheet's export is read" {
   expect names_in("name\tspend\tback\rAnn\t1\tyes\r") == ["Ann"]
 }
 
-test "the semicolons that the header shows put the decimal mark in doubt too" {
+test "semicolons put the decimal mark in doubt, even if only the header shows them" {
   expect read("spend;back;a,b,c,d\n1.200;yes;a,b\n", by_spend) fails Problem.two_numbers(2, _, _)
 }
 

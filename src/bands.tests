@@ -15,23 +15,23 @@ test "aisles come in any order, and are read like seating values" {
   expect typed(["10%", "0"]) == ["0", "10%"]
 }
 
-test "one that can't be read is refused, and so is a missing mark" {
+test "an aisle that can't be read is refused, and so is a missing mark" {
   text = each("lots", "1,5", "2026-02-30", "inf", "", "NA", "NaN", "-", "?")
   expect read(["5", text], :point) fails Problem.unreadable(found) and found == text
 }
 
-test "so is one that equals another, however it's spelled" {
+test "an aisle that equals another is refused, however it's spelled" {
   expect read(["$30", "60", "30.00"], :point) fails Problem.repeated("30.00", "$30")
   expect read(["0", "-0%"], :point) fails Problem.repeated("-0%", "0")
 }
 
-test "so is one that can't be compared with another" {
+test "an aisle that can't be compared with another is refused" {
   expect read(["10%", "0.25"], :point) fails Problem.unlike_aisle("0.25", "10%")
   expect read(["$1", "2", "£3"], :point) fails Problem.unlike_aisle("£3", "$1")
   expect read(["0", "1970-01-01"], :point) fails Problem.unlike_aisle("1970-01-01", "0")
 }
 
-test "there can be 23" {
+test "there can be 23 aisles, and no more" {
   expect read(List.filled_by(23, at => "{at}"), :point).size == 23
   expect read(List.filled_by(24, at => "{at}"), :point) fails Problem.too_many(24)
 }

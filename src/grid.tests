@@ -134,7 +134,7 @@ test "the stadiums are one size, in a grid, each under a name and a headline tha
   }
 }
 
-test "they share one key, and a title that names the column" {
+test "the stadiums share one key, and a title that names the column" {
   words = words_in(page_for(numbered(3)))
   expect words[0] == "Where the wave dies, for each “plan”"
   for once in ["railing = 50%, post = 100%", "72 rows: 48 standing, 24 seated."] {
@@ -164,7 +164,7 @@ test "a crowd with no wave has just its coats and its count" {
   expect not quiet.any(each => each.is_a("path"))
 }
 
-test "however many coats it has, they stay where its stadium would be" {
+test "however many coats a crowd with no wave has, they stay where its stadium would be" {
   file = "plan,spend,back\nbusy,1,yes\n" + "quiet,,\n".repeat(each(1, 48, 99, 1000))
   quiet = cells_in(page_for(outcomes_of(file, by_plan)))[1]
   scene = quiet[scene_in(quiet)]

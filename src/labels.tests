@@ -20,7 +20,7 @@ test "labels cover neither each other nor the flag, wherever the wave dies" {
   }
 }
 
-test "nor beside the narrow section that an added aisle makes" {
+test "labels keep clear beside the narrow section that an added aisle makes" {
   size = each(48, 100, 1000)
   (start, prefix) = (each(wave.Start.all), each("", "2026-12-1"))
   for standing in [5, size - 5] {
@@ -41,7 +41,7 @@ test "nor beside the narrow section that an added aisle makes" {
   }
 }
 
-test "nor with the longer names of the user's bands" {
+test "labels keep clear with the longer names of the user's bands" {
   (count, start) = (each(2, 7, 12, 24), each(wave.Start.all))
   days = List.filled_by(count, at => "2026-12-{(at + 1).zero_pad(2)}")
   for dead in 0..=count {
@@ -56,7 +56,7 @@ test "nor with the longer names of the user's bands" {
   }
 }
 
-test "nor where long labels of narrow sections have to make way for beads" {
+test "long labels of narrow sections keep clear where they have to make way for beads" {
   rolled = helpers.random_wave(u64(each(0..600)))
   rows = rolled.rows.map(row => Row { ..row, written: "$1,000,000,000.{row.written}" })
   expect_clear_labels(wave.roll(rows.sorted_by(row => row.key), rolled.start, 24))

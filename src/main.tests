@@ -117,7 +117,8 @@ test "a clean break near either end is found" with scenarios {
   })
 }
 
-test "but --sections adds no aisle for it, even if it asks for the usual number" with scenarios {
+test "--sections adds no aisle for a break near an end, even if it asks for the usual number"
+    with scenarios {
   with_tool(() => {
     expect summary_for(file_of("Y".repeat(6) + "n".repeat(94)), "--stand ok --sections 7")
       .starts_with("The wave dies at 1. In the section for 1 to 15, 6 of 15 stand, so it never")
@@ -162,8 +163,10 @@ table Word | written: Str | meaning: Int {
 
 type Words = List<Word> where it.size <= 4
 
-test "it says so just when nobody in the bowl has it, in any spelling" (words: Words, named: Word)
-    with scenarios {
+test "the summary says that no row has a word just when nobody in the bowl has it, in any spelling" (
+  words: Words,
+  named: Word,
+) with scenarios {
   // The row with no value is in lost property, so what it has doesn't count.
   var file = "v,Home Region\n0,south\n,{named.written}\n"
   for at, word in words { file.add("{at + 1},{word.written}\n") }
@@ -178,7 +181,7 @@ test "it says so just when nobody in the bowl has it, in any spelling" (words: W
   })
 }
 
-test "it doesn't say so of any other kind of test" with scenarios {
+test "only = and != can make the summary say that no row has what the test names" with scenarios {
   stand = each("ok", "v < 0", "v <= 0", "v > 0", "v >= 0", "v > 9", "v >= 9", "v < 9", "v <= 9")
   with_tool(() => {
     expect not summary_for(file_of("nn"), "--stand '{stand}'").contains("No row has")
@@ -190,7 +193,7 @@ fn expect_refusal(arguments: Str, message: Str, input: [u8] = []) {
     == CommandResult { exit_code: 2, stderr: "wave: {message}\n" }
 }
 
-test "each mistake is explained" with scenarios {
+test "each mistake in the options or the file is explained" with scenarios {
   with_tool(() => {
     expect_refusal("", "give either a CSV file or --example (see --help)")
     expect_refusal("in.csv --stand back", "say which column seats the crowd, with --by")
@@ -539,7 +542,7 @@ test "one row can stay home, with cells that would have been refused" with scena
   })
 }
 
-test "the summary says so even if no row stays home" with scenarios {
+test "the summary counts those at home even if there are none" with scenarios {
   file = "name,spend,renewed\nAnn,$10,no\nBo,$99.99,yes\n"
   options = "--by spend --stand renewed --where 'spend < $100' --from high"
   with_tool(() => {
@@ -582,7 +585,8 @@ test "those at home come before the other notes, and don't make the groups large
   })
 }
 
-test "the picture has the summary's line once, and only draws those who came" with scenarios {
+test "the picture has the line for those at home once, and only draws those who came"
+    with scenarios {
   options = "- --by spend --stand renewed {each("", "--each renewed")}"
   (filter, failing, came) = each(
     ("trial  =  NO", "3 rows", "Ann Dee Eli Flo"),
@@ -609,7 +613,7 @@ test "the picture has the summary's line once, and only draws those who came" wi
 // A member whose answer to --where is `admission`.
 data Guest { member: helpers.Member, admission: question.Answer }
 
-test "the rows that pass are treated just as in a file of their own" (
+test "the rows that pass --where are treated just as in a file of their own" (
   guests: List<Guest>,
   by_plan: Bool,
   from_high: Bool,
@@ -677,7 +681,7 @@ test "each mistake in --where is explained" with scenarios {
   })
 }
 
-test "a mistake in --stand is still put down to --stand" with scenarios {
+test "a mistake in --stand is put down to --stand, even with --where" with scenarios {
   with_tool(() => {
     expect_refusal(
       "- --by spend --stand 'spend >' --where trial",
@@ -748,7 +752,7 @@ test "between semicolons, just the numbers that depend on the decimal mark are r
   })
 }
 
-test "--decimal-point reads such numbers, but can't go with --decimal-comma" with scenarios {
+test "--decimal-point reads doubtful numbers, but can't go with --decimal-comma" with scenarios {
   file = "x;weight\n1.200;1.500\n2.500;1,500\n800;2.250\n"
   options = "--by x --stand 'weight < 2' --decimal-point --aisle 2"
   with_tool(() => {
@@ -793,7 +797,7 @@ test "a database's null and a dash are coats, but None is a word" with scenarios
   })
 }
 
-test "a test can name one of those marks, and --where counts them apart" with scenarios {
+test "a test can name a missing mark, and --where counts missing answers apart" with scenarios {
   file = "x,left,trial\n1,\\N,no\n2,--,no\n3,moved,no\n4,\\N,<NA>\n5,\\N,yes\n"
   options = `--by x --stand 'left = \N' --where 'trial != yes' --aisle 3`
   with_tool(() => {
@@ -837,7 +841,7 @@ test "commas in a heading and its cells don't hide a file's semicolons" with sce
   })
 }
 
-test "nor do the commas in quoted addresses of two lines" with scenarios {
+test "commas in quoted addresses of two lines don't hide a file's semicolons" with scenarios {
   file = """
     x;s;address
     1;yes;"Flat 2, 1 High St
@@ -868,7 +872,7 @@ test "the picture never replaces the file" with scenarios {
   })
 }
 
-test "nor does it replace a file that came by standard input" with scenarios {
+test "the picture never replaces a file that came by standard input" with scenarios {
   with_tool(() => {
     arguments = "- --by spend --stand back -o in.csv"
     expect_refusal(arguments, "--out would replace the CSV file", customers)
@@ -876,7 +880,7 @@ test "nor does it replace a file that came by standard input" with scenarios {
   })
 }
 
-test "nor one that was changed on its way through a pipe" with scenarios {
+test "the picture never replaces a file that was changed on its way through a pipe" with scenarios {
   with_tool(() => {
     expect_refusal(
       "- --by spend --stand back -o in.csv",
@@ -924,7 +928,7 @@ test "a picture or an empty file is replaced, wherever the crowd comes from" wit
   })
 }
 
-test "so is any other file, if the crowd isn't piped in" with scenarios {
+test "any file but the input is replaced, if the crowd isn't piped in" with scenarios {
   arguments = each("in.csv --by spend --stand back", "--example")
   with_tool(() => {
     scenarios.write_file("out", customers.replace("Ann", "Amy"))

@@ -139,7 +139,11 @@ test "a number never differs from itself, however each side writes it" (
   }
 }
 
-test "nor does a day" (month: u8, day: u8, mark: cell.DecimalMark) {
+test "a day never differs from itself, however each side writes it" (
+  month: u8,
+  day: u8,
+  mark: cell.DecimalMark,
+) {
   (m, d) = (month % 12 + 1, day % 28 + 1)
   date = "2026-{m.zero_pad(2)}-{d.zero_pad(2)}"
   for other in ["{date} 00:00", "{date}T09:30Z", "{d}/{m}/2026", "{d}.{m}.26", "Day {d} of 2026"] {

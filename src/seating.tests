@@ -127,7 +127,7 @@ test "everyone is drawn in their own section on both sides of an added aisle" {
   expect_name_tied_to_its_owner(rolled)
 }
 
-test "a packed stadium is in order too, and the name finds its owner" {
+test "a packed stadium is in order, and the name finds its owner" {
   rows = List.filled_by(1000, at => row(u8(at / 4), match at {
     0..=299 | 611 | 800..=999 => :stands
     else => if at % 9 == 0 { :missing } else { :sits }

@@ -87,7 +87,10 @@ test "any three units are seated together, or refused at the first that clashes"
   expect_seated_or_refused(units.map(unit => Number { amount: 1, unit }))
 }
 
-test "so is a longer file, with zeros in it" (first: Number, rest: List<Number>) {
+test "a longer file with zeros in it is seated, or refused at the first unit that clashes" (
+  first: Number,
+  rest: List<Number>,
+) {
   expect_seated_or_refused([first] + rest)
 }
 

@@ -34,7 +34,7 @@ test "the order of the file can't move the flag" (
   expect roll(one, start, count).sections == roll(other, start, count).sections
 }
 
-test "nor can any shuffle of a real file, however its values are spelled" (
+test "no shuffle of a file can move the flag, however its values are spelled" (
   people: List<(Small, Answer)>,
   start: Start,
   count: sections.Count,
