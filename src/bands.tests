@@ -1,5 +1,5 @@
 import ./attendance
-import ./helpers { Small }
+import ./helpers { Small, cell_for }
 import ./question { Answer }
 import ./story
 import ./wave
@@ -68,7 +68,7 @@ test "the sections are the bands that have rows, from either end" (
 ) {
   people: List<(Small, Answer)> = others + [(given[0], :sits)]
   cuts = Set.of(given).keys()
-  file = people.map(((value, answer)) => "{value},{["yes", "no", ""][Int(answer)]}\n").join("")
+  file = people.map(((value, answer)) => "{value},{cell_for(answer)}\n").join("")
   aisles = read(cuts.map(cut => "{cut}"), :point)
   rolled = wave.roll_in_bands(attendance.read("v,ok\n{file}", by_v).rows, start, aisles)
 

@@ -21,6 +21,15 @@ pub fn rows_of(pattern: Str) -> List<Row> {
   }))
 }
 
+// Returns the cell that gives this answer in a yes/no column.
+pub fn cell_for(answer: Answer, missing: Str = "") -> Text {
+  match answer {
+    :stands => "yes"
+    :sits => "no"
+    :missing => missing
+  }
+}
+
 // Few enough values that ties are common.
 pub type Small = u8 where it < 30
 
@@ -48,9 +57,7 @@ pub fn file_of_members(members: [Member]) -> Text {
   var file = "name,plan,spend,back\n"
   for member in members {
     value = member.value.map(number => "{number}") else ""
-    file.add(
-      "fan {member.id},{member.plan.written},{value},{["yes", "no", ""][Int(member.answer)]}\n"
-    )
+    file.add("fan {member.id},{member.plan.written},{value},{cell_for(member.answer)}\n")
   }
 
   file

@@ -93,9 +93,7 @@ test "the usual number of sections goes by how many answered" with scenarios {
 // Makes a file with the values 1, 2, 3 and so on, from Y for yes, n for no and ? for a blank.
 fn file_of(pattern: Str) -> Text {
   var file = "v,ok\n"
-  for at, row in helpers.rows_of(pattern) {
-    file.add("{at + 1},{["yes", "no", ""][Int(row.answer)]}\n")
-  }
+  for at, row in helpers.rows_of(pattern) { file.add("{at + 1},{helpers.cell_for(row.answer)}\n") }
 
   file
 }
@@ -621,7 +619,7 @@ test "the rows that pass --where are treated just as in a file of their own" (
   file = helpers.file_of_members(guests.map(guest => guest.member))
   var whole = "name,plan,spend,back,paid\n"
   for at, line in file.lines()[1..] {
-    whole.add("{line},{["yes", "no", ""][Int(guests[at].admission)]}\n")
+    whole.add("{line},{helpers.cell_for(guests[at].admission)}\n")
   }
 
   came = guests.filter(guest => guest.admission is :stands).map(guest => guest.member)

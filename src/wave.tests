@@ -1,6 +1,6 @@
 import random
 import ./attendance
-import ./helpers { Small, rows_of, sorted_rows }
+import ./helpers { Small, cell_for, rows_of, sorted_rows }
 import ./question { Answer }
 
 fn flag(pattern: Str, count: sections.Count, start: Start = :low) -> Text? {
@@ -43,7 +43,7 @@ test "no shuffle of a file can move the flag, however its values are spelled" (
   var lines: List<Text> = ["15,no"], rng = random.new(seed)
   for (value, answer) in people {
     written = rng.choice(["{value}", "${value}", "{value}.00"]) else panic("there are three")
-    lines.push("{written},{["yes", "no", "NA"][Int(answer)]}")
+    lines.push("{written},{cell_for(answer, missing: "NA")}")
   }
 
   one = roll_file(lines, start, count)
