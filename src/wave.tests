@@ -1,6 +1,6 @@
 import random
 import ./attendance
-import ./helpers { Small, cell_for, rows_of, sorted_rows }
+import ./helpers { Small, by_spend, cell_for, rows_of, sorted_rows }
 import ./question { Answer }
 
 fn flag(pattern: Str, count: sections.Count, start: Start = :low) -> Text? {
@@ -25,22 +25,14 @@ test "moving the aisle doesn't change which section the wave dies in" (
   expect roll(rows, :low, count).flop == first_below_half(sections.divide(rows, count))
 }
 
-test "the order of the file can't move the flag" (
-  people: List<(Small, Answer)>,
-  start: Start,
-  count: sections.Count,
-) {
-  (one, other) = (sorted_rows(people), sorted_rows(people.reversed()))
-  expect roll(one, start, count).sections == roll(other, start, count).sections
-}
-
 test "no shuffle of a file can move the flag, however its values are spelled" (
   people: List<(Small, Answer)>,
   start: Start,
   count: sections.Count,
   seed: Int,
 ) {
-  var lines: List<Text> = ["15,no"], rng = random.new(seed)
+  // The first line is there so that the file has an answer.
+  var lines: List<Text> = [each("15,no", "15,yes")], rng = random.new(seed)
   for (value, answer) in people {
     written = rng.choice(["{value}", "${value}", "{value}.00"]) else panic("there are three")
     lines.push("{written},{cell_for(answer, missing: "NA")}")
@@ -53,8 +45,7 @@ test "no shuffle of a file can move the flag, however its values are spelled" (
 }
 
 fn roll_file(lines: [Text], start: Start, count: sections.Count) -> Wave {
-  request = crowd.Request { by: "spend", stand: "back" }
-  roll(attendance.read("spend,back\n{lines.join("\n")}", request).rows, start, count)
+  roll(attendance.read("spend,back\n{lines.join("\n")}", by_spend).rows, start, count)
 }
 
 test "exactly half keeps the wave alive" { expect flag("YnnYYn", 3) is none }
