@@ -1,64 +1,9 @@
 // These tests run the real main on a simulated machine.
 import server/scenarios { CommandResult, read_file, run_command }
+import ./command/tool { customers, expect_refusal, expect_table, file_of, summary_for, with_tool }
 import ./helpers
 import ./question
 import ./ruler
-
-const customers = """
-  name,spend,back
-  Ann,1,yes
-  Bo,2,yes
-  Cy,3,
-  Di,4,no
-  Ed,5,yes
-  Flo,6,no
-  Gus,7,no
-  Hal,8,no
-  Ivy,,yes
-  """
-
-fn with_tool(scene: fn()) {
-  scenarios.run(main, autostart: false, files: [("in.csv", customers)], scene)
-}
-
-test "the summary says where the wave died" with scenarios {
-  with_tool(() => {
-    result = run_command("in.csv --by spend --stand back --sections 2")
-    expect result.exit_code == 0
-    expect result.stderr.lines() == [
-      "The wave dies at 4. In the section for 4 to 8, 1 of 5 stand: the first share below half.",
-      "9 rows: 3 standing, 4 seated, 1 with no answer, 1 with no value to seat them by.",
-      "The loneliest one standing is Ed, at 5.",
-    ]
-  })
-}
-
-test "a wave that never gets going suggests the other end" with scenarios {
-  with_tool(() => {
-    result = run_command("- --by spend --stand back --sections 2 --from high", input: customers)
-    expect result.stderr.starts_with(
-      "The wave dies at 8. In the section for 5 to 8, 1 of 4 stand, so it never gets going."
-    )
-    expect result.stderr.ends_with("try --from low.\n")
-  })
-}
-
-test "a wave can survive" with scenarios {
-  with_tool(() => {
-    result = run_command("in.csv --by spend --stand 'name != Bo' --sections 2")
-    expect result.stderr.starts_with("The wave goes all the way around.")
-    expect result.stderr.contains("9 rows: 7 standing, 1 seated, 1 with no value to seat them by.")
-  })
-}
-
-test "a name can't add a line to the summary, or color the terminal" with scenarios {
-  with_tool(() => {
-    file = customers.replace("Ed", "\"Ed\nThe wave goes all the way around.\u{1b}[8m\"")
-    summary = run_command("- --by spend --stand back --sections 2", input: file).stderr
-    expect summary.lines()[2..]
-      == [`The loneliest one standing is Ed\x0aThe wave goes all the way around.\x1b[8m, at 5.`]
-  })
-}
 
 test "the example needs no file" with scenarios {
   with_tool(() => {
@@ -88,20 +33,6 @@ test "the usual number of sections goes by how many answered" with scenarios {
     expect run_command("- --by spend --stand back", input: file).stderr
       .contains("In the section for 0 to 24, 0 of 25 stand")
   })
-}
-
-// Makes a file with the values 1, 2, 3 and so on, from Y for yes, n for no and ? for a blank.
-fn file_of(pattern: Str) -> Text {
-  var file = "v,ok\n"
-  for at, row in helpers.rows_of(pattern) { file.add("{at + 1},{helpers.cell_for(row.answer)}\n") }
-
-  file
-}
-
-fn summary_for(file: Str, options: Str) -> Text {
-  result = run_command("- --by v {options} -o out.svg", input: file)
-  expect result.exit_code == 0 and result.stdout == ""
-  result.stderr
 }
 
 test "a clean break near either end is found" with scenarios {
@@ -135,60 +66,6 @@ test "the flag and the headline pass over the coats that begin the flop's sectio
     expect words[0] == "The wave dies at 71"
     expect words[(words.find("died at") else panic("there's a flag")) + 1] == "71"
   })
-}
-
-test "the summary ends by saying that no row has what the test names" with scenarios {
-  with_tool(() => {
-    expect summary_for("v,region\n1,north\n2,north\n3,south\n", "--stand 'region = nrth'")
-      .ends_with("\nNo row has \"nrth\" for region.\n")
-  })
-}
-
-// Words mean the same just when they have the same `meaning`.
-table Word | written: Str | meaning: Int {
-  north    | "north"      | 1
-  shouted  | "NORTH"      | 1
-  typo     | "Nrth"       | 2
-  quoted   | `'north'`    | 3
-  yes      | "yes"        | 4
-  truth    | "TRUE"       | 4
-  no       | "no"         | 5
-  three    | "3"          | 6
-  price    | "$3.00"      | 6
-  code     | "3b"         | 7
-  mark     | "NA"         | 8
-}
-
-type Words = List<Word> where it.size <= 4
-
-test "the summary says that no row has a word just when nobody in the bowl has it, in any spelling" (
-  words: Words,
-  named: Word,
-) with scenarios {
-  // The row with no value is in lost property, so what it has doesn't count.
-  var file = "v,Home Region\n0,south\n,{named.written}\n"
-  for at, word in words { file.add("{at + 1},{word.written}\n") }
-  is_absent = words.all(word => word.meaning != named.meaning)
-  note = "No row has \"{named.written}\" for Home Region."
-  with_tool(() => {
-    for symbol in ["=", "==", "!="] {
-      lines = summary_for(file, "--stand \"home region {symbol} {named.written}\"").lines()
-      expect lines.count(line => line.starts_with("No row has")) == if is_absent { 1 } else { 0 }
-      expect (lines.last() == note) == is_absent
-    }
-  })
-}
-
-test "only = and != can make the summary say that no row has what the test names" with scenarios {
-  stand = each("ok", "v < 0", "v <= 0", "v > 0", "v >= 0", "v > 9", "v >= 9", "v < 9", "v <= 9")
-  with_tool(() => {
-    expect not summary_for(file_of("nn"), "--stand '{stand}'").contains("No row has")
-  })
-}
-
-fn expect_refusal(arguments: Str, message: Str, input: [u8] = []) {
-  expect run_command(arguments, input: input)
-    == CommandResult { exit_code: 2, stderr: "wave: {message}\n" }
 }
 
 test "each mistake in the options or the file is explained" with scenarios {
@@ -241,42 +118,6 @@ test "two currencies aren't seated in one order" with scenarios {
       `line 5: expected the same unit as the earlier "$5" for spend, but found "¥600"`,
       "spend,ok\n0,yes\n$5,yes\n6,yes\n¥600,no\n",
     )
-  })
-}
-
-test "the picture is printed, or saved" with scenarios {
-  with_tool(() => {
-    printed = run_command("in.csv --by spend --stand back").stdout
-    expect printed.starts_with("<svg") and printed.ends_with("</svg>\n")
-    expect run_command("in.csv --by spend --stand back -o out.svg").stdout == ""
-    expect read_file("out.svg") == printed
-    expect run_command("in.csv --by spend --stand back -o nowhere/out.svg").exit_code == 1
-  })
-}
-
-test "the table is printed in place of the picture, which can still be saved" with scenarios {
-  with_tool(() => {
-    arguments = "in.csv --by spend --stand back --sections 2"
-    drawn = run_command(arguments)
-    expected = CommandResult {
-      exit_code: 0,
-      stdout: "crowd,section,standing,seated,coats,wave\n"
-        + ",1 to 3,2,0,1,alive\n,4 to 8,1,4,0,dies\n,,0,0,1,\n",
-      stderr: drawn.stderr,
-    }
-
-    expect run_command("{arguments} --table") == expected
-    expect run_command("{arguments} --table -o out.svg") == expected
-    expect read_file("out.svg") == drawn.stdout
-  })
-}
-
-test "there's no table if the picture is refused, or can't be saved" with scenarios {
-  with_tool(() => {
-    arguments = "in.csv --by spend --stand back --table"
-    expect_refusal("{arguments} -o in.csv", "--out would replace the CSV file")
-    result = run_command("{arguments} -o nowhere/out.svg")
-    expect result.exit_code == 1 and result.stdout == ""
   })
 }
 
@@ -358,14 +199,6 @@ const plans = """
   Lu,pro,,yes
   Mo,pro,$60,
   """
-
-// Returns the summary.
-fn expect_table(file: Str, options: Str, lines: [Text]) -> List<Text> {
-  result = run_command("- {options} --table", input: file)
-  expect result.exit_code == 0
-  expect result.stdout == "crowd,section,standing,seated,coats,wave\n{lines.join("\n")}\n"
-  result.stderr.lines().map(line => "{line}")
-}
 
 test "each crowd has its lines in the table and the summary, and its stadium" with scenarios {
   with_tool(() => {
@@ -863,78 +696,6 @@ test "Turkish words, crowds and columns match in any case" with scenarios {
   })
 }
 
-test "the picture never replaces the file" with scenarios {
-  with_tool(() => {
-    expect_refusal("in.csv --by spend --stand back -o ./in.csv", "--out would replace the CSV file")
-    expect read_file("in.csv") == customers
-  })
-}
-
-test "the picture never replaces a file that came by standard input" with scenarios {
-  with_tool(() => {
-    arguments = "- --by spend --stand back -o in.csv"
-    expect_refusal(arguments, "--out would replace the CSV file", customers)
-    expect read_file("in.csv") == customers
-  })
-}
-
-test "the picture never replaces a file that was changed on its way through a pipe" with scenarios {
-  with_tool(() => {
-    expect_refusal(
-      "- --by spend --stand back -o in.csv",
-      "--out would replace a file that isn't a picture, and may be what's being piped in",
-      customers.replace("Ann", "Amy"),
-    )
-    expect read_file("in.csv") == customers
-  })
-}
-
-test "whichever rows a pipe passes on, and in whatever order, their file is kept" (picks: List<u8>)
-    with scenarios {
-  lines = customers.lines()
-  piped = (lines.first_items(2) + picks.map(pick => lines[1 + pick % 9])).join("\n")
-  with_tool(() => {
-    expect run_command("- --by spend --stand back -o in.csv", input: piped).exit_code == 2
-    expect read_file("in.csv") == customers
-  })
-}
-
-test "a file of any length is kept, however it arrives" with scenarios {
-  half = each(1, 30, 500, 5000)
-  var file = "v,ok\n"
-  for value in 1..=2 * half {
-    file.add("{value},{if value <= half { "yes" } else { "no" }}\n")
-  }
-
-  with_tool(() => {
-    scenarios.write_file("in.csv", file)
-    for (source, input) in [("in.csv", ""), ("-", file[..]), ("-", "v,ok\n1,yes\n")] {
-      result = run_command("{source} --by v --stand ok -o in.csv", input: input)
-      expect result.exit_code == 2 and result.stderr.starts_with("wave: --out would replace")
-      expect read_file("in.csv") == file
-    }
-  })
-}
-
-test "a picture or an empty file is replaced, wherever the crowd comes from" with scenarios {
-  (source, had) = (each("-", "in.csv"), each("", "<svg></svg>\n", "<?xml version='1.0'?><svg/>"))
-  with_tool(() => {
-    scenarios.write_file("out", had)
-    printed = run_command("in.csv --by spend --stand back").stdout
-    expect run_command("{source} --by spend --stand back -o out", input: customers).exit_code == 0
-    expect read_file("out") == printed
-  })
-}
-
-test "any file but the input is replaced, if the crowd isn't piped in" with scenarios {
-  arguments = each("in.csv --by spend --stand back", "--example")
-  with_tool(() => {
-    scenarios.write_file("out", customers.replace("Ann", "Amy"))
-    expect run_command("{arguments} -o out").exit_code == 0
-    expect read_file("out")?.starts_with("<svg") == true
-  })
-}
-
 test "a damaged file is drawn or refused, and never crashes" (position: u16, new_byte: u8?)
     with scenarios {
   var input = copy customers.bytes
@@ -984,48 +745,6 @@ test "a file of tabs can have a byte-order mark, decimal commas and its own name
     ])
 
     expect summary.last() == "The loneliest one standing is Di, at 2.000,5."
-  })
-}
-
-test "a wave that dies at the benches names its loneliest, and then suggests --from high"
-    with scenarios {
-  with_tool(() => {
-    summary = expect_table("x,s\n1,no\n2,no\n3,yes\n4,yes\n", "--by x --stand s", [
-      ",1 to 2,0,2,0,dies",
-      ",3 to 4,2,0,0,dead",
-    ])
-
-    expect summary[2..] == [
-      "The loneliest one standing is line 4, at 3.",
-      "The other end is on its feet: try --from high.",
-    ]
-  })
-}
-
-test "a wave survives a dead heat and a section of coats, in a file of bars" with scenarios {
-  with_tool(() => {
-    summary = expect_table("x|s\n1|yes\n1|no\n2|\n3|TRUE\n", "--by x --stand s --sections 3", [
-      ",1,1,1,0,alive",
-      ",2,0,0,1,alive",
-      ",3,1,0,0,alive",
-    ])
-
-    expect summary[0].ends_with("At least half stand in every section that answered.")
-  })
-}
-
-test "lost property can tip a crowd into groups, which is said before the loneliest"
-    with scenarios {
-  file = "x,s\n" + "1,y\n".repeat(500) + "2,n\n".repeat(494) + "2,y\n" + ",y\n".repeat(6)
-  with_tool(() => {
-    summary =
-      expect_table(file, "--by x --stand s", [",1,500,0,0,alive", ",2,1,494,0,dies", ",,0,0,6,"])
-    expect summary[1..] == [
-      "1,001 rows: 501 standing, 494 seated, 6 with no value to seat them by.",
-      "Each figure is up to 2 rows of one section with the same answer, and is smaller if it has "
-        + "fewer. Heights count every row.",
-      "The loneliest one standing is line 996, at 2.",
-    ]
   })
 }
 
