@@ -1,4 +1,5 @@
-// Divides a crowd into sections, and counts who stands in each.
+// Divides a crowd into sections, and counts who stands in each. An aisle runs between two sections,
+// and there's room for one wherever the value changes. A break is where people stop standing.
 import ./crowd { Row }
 import ./question { Answer }
 
@@ -62,7 +63,7 @@ pub fn divide(rows: [Row], wanted: Count) -> List<Section> {
     invariant from <= rows.size
       and is_division_of(sections, rows[..from])
       and from == end_of(sections)
-    invariant from == 0 or is_aisle(rows, from)
+    invariant from == 0 or has_room_for_aisle(rows, from)
     invariant if has_few_values {
       sections.size + value_count(rows[from..]) <= wanted
     } else {
@@ -78,7 +79,7 @@ pub fn divide(rows: [Row], wanted: Count) -> List<Section> {
     }
 
     size = if has_few_values { 1 } else { (rows.size - from).ceil_div(wanted - sections.size) }
-    to = nearest_break(rows, from, from + size)
+    to = nearest_value_boundary(rows, from, from + size)
     prove if has_few_values { has_one_value(rows, from, to) }
 
     // The section uses up just one value, so those that are left can still have a section each.
@@ -165,7 +166,7 @@ fn greatest_lead(rows: [Row], from: Size, to: Size, near: Size) -> Size? {
   claim if result is some(at) { has_greatest_lead(rows, from, at, to) }
   claim if result is some(at) and near == from { is_new_lead(rows, from, at) }
   claim if result is none {
-    every other in from + 1..to { not is_aisle(rows, other) }
+    every other in from + 1..to { not has_room_for_aisle(rows, other) }
   }
 
   var best: Size? = none, best_score = (0, 0), lead = 0
@@ -178,7 +179,7 @@ fn greatest_lead(rows: [Row], from: Size, to: Size, near: Size) -> Size? {
         and if near == from {
           best_score.1 == from - place and is_new_lead(rows, from, place)
         }
-      none => every other in from + 1..at { not is_aisle(rows, other) }
+      none => every other in from + 1..at { not has_room_for_aisle(rows, other) }
     }
 
     lead += match rows[at - 1].answer {
@@ -188,7 +189,7 @@ fn greatest_lead(rows: [Row], from: Size, to: Size, near: Size) -> Size? {
     }
 
     score = (lead, -(at - near).abs())
-    if is_break(rows, at) and (best is none or score > best_score) {
+    if is_value_boundary(rows, at) and (best is none or score > best_score) {
       best = at
       best_score = score
     }
@@ -210,7 +211,7 @@ pub spec fn is_division_of(sections: [Section], rows: [Row]) -> Bool {
 }
 
 // A section may end here without parting equal values.
-pub spec fn is_aisle(rows: [Row], at: Int) -> Bool {
+pub spec fn has_room_for_aisle(rows: [Row], at: Int) -> Bool {
   0 < at <= rows.size and (at == rows.size or rows[at - 1].key != rows[at].key)
 }
 
@@ -221,13 +222,13 @@ pub spec fn has_one_value(rows: [Row], from: Int, to: Int) -> Bool {
   0 <= from < to <= rows.size and every at in from..to { rows[at].key == rows[from].key }
 }
 
-// No other aisle would bring the section nearer to an equal share of the rows that are left, when
-// those are shared among `left` sections.
+// No other place for an aisle would bring the section nearer to an equal share of the rows that are
+// left, when those are shared among `left` sections.
 pub spec fn is_even(section: Section, rows: [Row], left: Int) -> Bool {
   if left < 1 { return false }
   ideal = section.from + (rows.size - section.from + left - 1) / left
   every other in section.from + 1..=rows.size {
-    if is_aisle(rows, other) { (section.to - ideal).abs() <= (other - ideal).abs() }
+    if has_room_for_aisle(rows, other) { (section.to - ideal).abs() <= (other - ideal).abs() }
   }
 }
 
@@ -251,7 +252,7 @@ pub spec fn is_parted_at(parted: [Section], whole: [Section], end: Int) -> Bool 
 // piece that it cuts off goes clearly against the section's share.
 pub spec fn is_end_break(rows: [Row], section: Section, aisle: Int) -> Bool {
   has_greatest_lead(rows, section.from, aisle, section.to)
-    and is_aisle(rows, aisle)
+    and has_room_for_aisle(rows, aisle)
     and is_new_lead(rows, section.from, aisle)
     and if lead_in(rows[section.from..section.to]) < 0 {
       is_clear_piece(rows[section.from..aisle], :stands)
@@ -272,17 +273,18 @@ spec fn is_clear_piece(piece: [Row], answer: Answer) -> Bool {
   agreeing >= 5 and 100 * agreeing >= 80 * (standing + sitting)
 }
 
-// Those standing are further ahead here than at any earlier aisle since `from`.
+// Those standing are further ahead here than at any earlier place for an aisle since `from`.
 spec fn is_new_lead(rows: [Row], from: Int, aisle: Int) -> Bool {
   0 <= from < aisle <= rows.size and every other in from + 1..aisle {
-    if is_aisle(rows, other) { lead_in(rows[from..other]) < lead_in(rows[from..aisle]) }
+    if has_room_for_aisle(rows, other) { lead_in(rows[from..other]) < lead_in(rows[from..aisle]) }
   }
 }
 
-// No other aisle between `from` and `to` leaves those standing further ahead of those sitting.
+// No other place for an aisle between `from` and `to` leaves those standing further ahead of those
+// sitting.
 pub spec fn has_greatest_lead(rows: [Row], from: Int, aisle: Int, to: Int) -> Bool {
   0 <= from < aisle < to <= rows.size and every other in from + 1..to {
-    if is_aisle(rows, other) { lead_in(rows[from..other]) <= lead_in(rows[from..aisle]) }
+    if has_room_for_aisle(rows, other) { lead_in(rows[from..other]) <= lead_in(rows[from..aisle]) }
   }
 }
 
@@ -295,18 +297,21 @@ pub spec fn end_of(sections: [Section]) -> Int {
 }
 
 // Returns the place after `from` that's nearest to `ideal` and doesn't part equal values.
-fn nearest_break(rows: [Row], from: Size, ideal: Size) -> Size {
+fn nearest_value_boundary(rows: [Row], from: Size, ideal: Size) -> Size {
   require from < ideal <= rows.size
   claim from < result <= rows.size
   claim result == rows.size or rows[result - 1].key != rows[result].key
   claim every other in from + 1..=rows.size {
-    if is_aisle(rows, other) { (result - ideal).abs() <= (other - ideal).abs() }
+    if has_room_for_aisle(rows, other) { (result - ideal).abs() <= (other - ideal).abs() }
   }
 
   var before = ideal, after = ideal
-  while before > from and not is_break(rows, before) { before -= 1 }
-  while not is_break(rows, after) { after += 1 }
+  while before > from and not is_value_boundary(rows, before) { before -= 1 }
+  while not is_value_boundary(rows, after) { after += 1 }
   if before > from and ideal - before < after - ideal { before } else { after }
 }
 
-fn is_break(rows: [Row], at: Size) -> Bool { at == rows.size or rows[at - 1].key != rows[at].key }
+// The row before this place is the last one with its value.
+fn is_value_boundary(rows: [Row], at: Size) -> Bool {
+  at == rows.size or rows[at - 1].key != rows[at].key
+}
