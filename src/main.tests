@@ -3,6 +3,24 @@ import server/scenarios { run_command }
 import ./command/tool { customers, expect_refusal, with_tool }
 import ./ruler
 
+const readme: Str = embed "../README.md"
+const match_file: [u8] = embed "../examples/match.csv"
+const plans_file: [u8] = embed "../examples/plans.csv"
+
+test "each example in README.md prints what's shown under it" with scenarios {
+  examples = readme.split_text("```sh\nout/wave ").list()[1..]
+  expect examples.size == 4
+  with_tool(() => {
+    scenarios.write_file("examples/match.csv", match_file)
+    scenarios.write_file("examples/plans.csv", plans_file)
+    for example in examples {
+      (arguments, some(rest)) = example.cut_text("\n```\n```text\n") else panic("it has output")
+      result = run_command(arguments)
+      expect result.exit_code == 0 and result.stdout + result.stderr == rest.cut_text("```").0
+    }
+  })
+}
+
 test "the example needs no file" with scenarios {
   with_tool(() => {
     result = run_command("--example")

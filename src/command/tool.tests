@@ -24,7 +24,6 @@ pub fn with_tool(scene: fn()) {
 pub fn file_of(pattern: Str) -> Text {
   var file = "v,ok\n"
   for at, row in helpers.rows_of(pattern) { file.add("{at + 1},{helpers.cell_for(row.answer)}\n") }
-
   file
 }
 
