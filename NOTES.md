@@ -6,57 +6,47 @@ None.
 ## Rules that must always hold
 1. Every row is counted once, however large the file is: at home, or else in exactly one crowd,
    standing, seated or as a coat. Each row in a bowl is in exactly one section, wherever the aisles
-   come from. The picture, the summary and the table agree.
-2. A missing answer is never taken for a "no", and a cell that can't be read is never guessed at.
-3. The wave dies in the first drawn section where fewer than half stand, and nowhere else. If
-   there's no such section, it goes all the way around. A crowd with no sections has no wave.
+   come from. The picture, the summary and the table agree, and the first two both say how many
+   stayed home, and by what test.
+2. No cell is guessed at, whether it can't be read or has a doubtful decimal mark in a file of
+   semicolons. A missing answer is never taken for a "no". Under `--where`, even with `!=`, its row
+   stays home and is counted apart from those that fail.
+3. The wave dies in the first drawn section where fewer than half stand, and nowhere else, and the
+   flag gives a value at which somebody in that section answered. If there's no such section, the
+   wave goes all the way around. A crowd with no sections has no wave.
 4. The crowd sits in order, and equal values share a section, so shuffling the file can't move the
    flag.
-5. The same share is the same height everywhere in the bowl, and in every stadium.
-6. The person who is named really stands beyond the flop, and nobody there is lonelier.
-7. Nothing that's in my file can break the picture, and the picture never replaces my file.
-8. The flag always gives a value at which somebody in the flop's section answered.
-9. A crowd's sections, flag and loneliest are just what its rows would give alone. No other crowd can
-   move them.
-10. The user's own aisles never move, and none is added to them. A row whose value equals one is in
-    the higher band, whichever end the wave starts from.
-11. A refusal exits with 2, and gives no picture or table.
-12. The rows that pass `--where` get just the sections, flag and loneliest that they'd get in a file
-    of their own. The picture and the summary both say how many stayed home, and by what test.
-13. A row with no answer to `--where` stays home, and is counted apart from those that fail, under
-    `!=` too.
-14. A file of semicolons never has its decimal mark guessed.
-15. When only one separator gives the header the `--by` column, nothing in the rows can change which
+5. A crowd's sections, flag and loneliest are just what its rows would give in a file of their own.
+   Neither another crowd nor a row that stays home can move them.
+6. The user's own aisles never move, and none is added to them. A row whose value equals one is in
+   the higher band, whichever end the wave starts from.
+7. The person who is named really stands beyond the flop, and nobody there is lonelier.
+8. The same share is the same height everywhere in the bowl, and in every stadium.
+9. Every section's percentage can be read, and it's plain which section it belongs to.
+10. When only one separator gives the header the `--by` column, nothing in the rows can change which
     is used.
-16. Every section's percentage can be read, and it's plain which section it belongs to.
+11. Nothing that's in my file can break the picture, and the picture never replaces my file.
+12. A refusal exits with 2, and gives no picture or table.
 
 ## Other rules
-- The wave starts at the benches (the lowest values), unless `--from high` is given.
-- The aisle before the flop moves to where those standing have their greatest lead in the two
-  sections beside it, and of equals, to the nearest. Away from the ends, a dip that leaves its
-  section at half doesn't count.
 - A wave that dies just after opening sections of coats doesn't die in its first section, so that
   aisle moves and none is added.
-- The flag and the headline give the first value in the flop's section at which somebody answered,
-  as the first such row spells it. The section's label still covers its coats.
-- Exactly half keeps the wave alive. Once it's dead it stays a thread, even if the share recovers.
+- The flag and the headline spell their value as the first row that answered does. The section's
+  label still covers its coats.
 - A section where nobody answered has no share. The wave crosses it in gray.
-- Sections are as even as ties allow. If there are no more values than sections, each value has its
-  own, however few rows have it. Equal values sit in the file's order, from the benches, even if
-  that decides who is loneliest.
-- The loneliest has the most people sitting between them and the nearest other person standing, in
-  seating order. A tie goes to the most on both sides together, and then to the later seat.
+- Equal values sit in the file's order, from the benches, even if that decides who is loneliest.
+- A tie for the loneliest goes to whoever has the most people sitting on both sides together, and
+  then to the later seat.
 - A blank line is never a row, even in a file of one column.
-- A row with no seating value goes to lost property, outside the stadium, and is counted apart.
 - Under `=` and `!=`, a word such as `3b`, `unknown` or `3 kg` just differs from 3. The other
   comparisons refuse it.
-- Any other cell that can't be read stops the run, and its line is given. The answer of a row with no
-  seating value isn't read. A file in which no row has both a value and an answer is refused.
+- A cell that's refused has its line given. The answer of a row with no seating value isn't read.
+- A file in which no row has both a value and an answer is refused.
 - `= yes`, `= no`, `= true` and `= false` match every way to write that answer, and so does `!=`.
   `= N` or `= 0` doesn't, since it may be a code.
-- If the test is `=`, `==` or `!=` and no row in the bowl has what it names, the summary ends with a
-  line like `No row has "nrth" for region.`, with the value as typed and the column as the file
-  spells it. A match by meaning counts, and a row in lost property doesn't. It isn't a refusal.
+- When no row has what `--stand` names, the summary's last line is like `No row has "nrth" for
+  region.`, with the value as typed and the column as the file spells it. That goes for `==` too. A
+  match by meaning counts, and a row in lost property doesn't. It isn't a refusal.
 - Even `=` and `!=` refuse a number with the other decimal mark, a date against anything else that
   has a digit, and a spreadsheet's error such as `#DIV/0!`, unless the test names that error.
 - Numbers that agree in their first 15 digits may tie.
@@ -67,14 +57,15 @@ None.
 - A test names the longest column that it can, and any symbol but a comparison, such as `=>`, is
   refused. A word that begins with a symbol needs a space before it, as in `income = >50K`. The
   missing mark `<NA>` doesn't.
-- Names come from a column called "name", or one that ends in "name", or the first column if it isn't
-  being measured. The column of `--each` is passed over, unless `--name` gives it. Otherwise a row is
-  named by its line in the whole file. A tag shows up to 40 letters.
+- Names come from a column called "name", or one that ends in "name", or the first column unless
+  `--by` or `--stand` uses it. The column of `--each` is passed over, unless `--name` gives it.
+  Otherwise a row is named by its line. A tag shows up to 40 letters.
 - Of two beads that would overlap, the one that the wave meets first stays on its post. The other
   takes the nearest free place to either side. Their six colors are used in turn, and only pair a bead
   with its label.
 - Percentages are rounded down, so 49.9% never reads as 50%.
-- A group has one answer and one section, and is 2, 5, 10, 20… rows. The loneliest is never grouped.
+- A group has one answer and one section, and is 2, 5, 10, 20… rows. A row that stays home doesn't
+  count toward its size.
 - A cell that says `(blank)` is in one crowd with the blank cells. No other missing mark is.
 - `7` and `007` are two crowds, and `007` comes first. Only 0 to 9 are digits, so `-1` and `1.5` are
   words. An accent only decides the order of names that are otherwise the same.
@@ -84,12 +75,7 @@ None.
   and the picture shows up to 160 letters of it. The summary and the table give all of it.
 - An aisle loses its outer spaces, follows `--decimal-comma`, and can't be a missing mark. It's
   compared with the seating value of every row that doesn't stay home, even one with no answer.
-- A band that has only coats is a section, unless its whole crowd has no answers.
 - The table gives names as the file has them, even one that a spreadsheet would take for a formula.
   If the picture can't be saved, no table is printed.
 - `--where` is asked first, and of every row, even one with no seating value. A row that stays home
   still has to be UTF-8 and well-formed CSV, with a cell for each column.
-- A row that stays home doesn't count toward the size of a group. The column of `--where` can still be
-  the one that names come from.
-- The line for rows with no answer to `--where` comes straight after the one for those that fail, and
-  only if there are any. If no row passes, for either reason, the refusal is `every row stayed home`.
