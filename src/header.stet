@@ -19,7 +19,7 @@ pub data Columns {
 
 pub fn find_columns(names: [Text], request: Request, separator: csv.Separator) -> Columns {
   // Spreadsheets that write semicolons mostly write a decimal comma, though not all do. In any
-  // other file, it's safe to take the mark for a point.
+  // other file, a mark that's unstated is a point.
   mark: cell.DecimalMark = if request.mark is :unstated and separator != ';' {
     :point
   } else {
